@@ -13,10 +13,12 @@ pub type Sale {
   pub readonly due: Int,
   pub readonly tendered: List<Piece>,
   pub readonly extra: List<Piece>,
+  pub readonly change: Int,
 }
   // Only the total is rounded, so however many lines there are, nobody is out by over two cents.
   claim @due % 5 == 0 and -2 <= @due - @lines.sum(line => line.price) <= 2
-  claim @tendered.sum(piece => piece.cents) >= @due
+  claim worth(@tendered) >= @due
+  claim @change == worth(@tendered) + worth(@extra) - @due
 
 pub Sale is Json
 
@@ -26,39 +28,33 @@ pub fn cash_total(lines: [Line]) -> Int { round_to_five(lines.sum(line => line.p
 pub fn Sale.paid_with(lines: [Line], tendered: [Piece], extra: [Piece]) -> Sale? {
   due = cash_total(lines)
   if worth(tendered) < due { return none }
-  Sale { lines, due, tendered, extra }
+  Sale { lines, due, tendered, extra, change: worth(tendered) + worth(extra) - due }
 }
 
 pub fn Sale.paid_exactly(lines: [Line]) -> Sale {
-  claim result.change() == 0
+  claim result.change == 0
 
   due = cash_total(lines)
-  Sale { lines, due, tendered: fewest_pieces(due), extra: [] }
+  Sale { lines, due, tendered: fewest_pieces(due), extra: [], change: 0 }
 }
 
 pub fn Sale.total(self) -> Int { @lines.sum(line => line.price) }
 
 pub fn Sale.paid(self) -> Int { worth(@tendered) + worth(@extra) }
 
-pub fn Sale.change(self) -> Int {
-  claim result >= 0
-
-  @paid() - @due
-}
-
 // Extra coins pay off part of the total, so the count starts that much lower.
 pub fn Sale.count_from(self) -> Int { @due - worth(@extra) }
 
 pub fn Sale.count_to(self) -> Int {
   // Counting up gives the same change as subtracting does.
-  claim result - @count_from() == @change()
+  claim result - @count_from() == @change
 
   worth(@tendered)
 }
 
 pub fn Sale.needs_rounding(self) -> Bool { @total() != @due }
 
-pub fn Sale.crosses_dollar(self) -> Bool { @change() % dollar != 0 }
+pub fn Sale.crosses_dollar(self) -> Bool { @change % dollar != 0 }
 
 pub fn Sale.has_extra(self) -> Bool { not @extra.is_empty() }
 

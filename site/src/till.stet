@@ -1,0 +1,133 @@
+// The till through one shift. Money moves only here, so the claims on Till hold for the whole page.
+import json { Json }
+import ./change { find_change }
+import ./money { Piece, how_many, worth }
+import ./sale { Line, Sale }
+
+// `example` is one way that the drawer could have made the right change.
+pub data Served { sale: Sale, given: List<Piece>, example: List<Piece> }
+pub Served is Json
+
+// What the sale's mistake did to the drawer, which is negative if too much was given.
+pub fn Served.mistake(self) -> Int { @sale.change - worth(@given) }
+
+pub fn Served.is_right(self) -> Bool {
+  // Only the amount matters, and not which pieces made it.
+  claim result == (worth(@given) == worth(@sale.tendered) + worth(@sale.extra) - @sale.due)
+
+  @mistake() == 0
+}
+
+// Change is counted out onto the `mat`. The payment stays on the counter until it's handed over.
+pub type Till {
+  pub readonly float: Int,
+  pub readonly drawer: List<Piece>,
+  pub readonly mat: List<Piece> = [],
+  pub readonly sale: Sale? = none,
+  pub readonly served: List<Served> = [],
+  example: List<Piece> = [],
+}
+  // Every cent is the float, a sale's cash total, or change that was owed and not given.
+  claim worth(@drawer) + worth(@mat)
+    == @float + @served.sum(it => it.sale.due) + @served.sum(it => it.sale.change - worth(it.given))
+  // The open sale can be changed, if need be by putting back what's on the mat.
+  claim if @sale is some(sale) {
+    worth(@example) == sale.change and every kind in Piece.all {
+      how_many(@example, kind) <= how_many(@drawer, kind) + how_many(@mat, kind)
+    }
+  }
+  claim if @sale is none { @mat.is_empty() }
+
+pub Till is Json
+
+pub fn Till.new(float: [Piece]) -> Till { Till { float: worth(float), drawer: float } }
+
+// Opens the first of the wanted sales that the drawer can change. If there's none, the customer
+// buys `last_resort` with the exact money.
+pub fn Till.open_sale(edit self, wanted: [Sale], last_resort: [Line]) {
+  require @sale is none
+  claim @sale is not none
+  claim @drawer == old @drawer and @served == old @served
+
+  for sale in wanted {
+    example = find_change(sale.change, @drawer) else continue
+    (@sale, @example) = (sale, example)
+    return
+  }
+
+  @sale = Sale.paid_exactly(last_resort)
+  @example = []
+}
+
+pub fn Till.pick_up(edit self, piece: Piece) {
+  // During a sale, any piece that's in the drawer can be used, and no other can.
+  claim if old @sale is not none and old @drawer.has(piece) {
+    @mat == old @mat + [piece]
+  } else {
+    identical(self, old self)
+  }
+
+  claim only_moved_pieces(old self, self)
+
+  if @sale is none { return }
+  position = @drawer.find(piece) else return
+  @mat.push(@drawer.remove(position))
+}
+
+pub fn Till.put_back(edit self, position: Int) {
+  require 0 <= position < @mat.size
+  claim @mat == old @mat[..position] + old @mat[position + 1..]
+  claim only_moved_pieces(old self, self)
+
+  @drawer.push(@mat.remove(position))
+}
+
+pub fn Till.put_all_back(edit self) {
+  claim @mat.is_empty() and only_moved_pieces(old self, self)
+
+  @drawer.extend(@mat)
+  @mat = []
+}
+
+spec fn only_moved_pieces(before: Till, after: Till) -> Bool {
+  after.sale == before.sale and after.served == before.served and every kind: Piece {
+    how_many(after.drawer, kind) + how_many(after.mat, kind)
+      == how_many(before.drawer, kind) + how_many(before.mat, kind)
+  }
+}
+
+// The customer leaves with what's on the mat, right or wrong.
+pub fn Till.hand_over(edit self) -> Served {
+  require @sale is not none
+  claim result.sale == old @sale and result.given == old @mat
+  claim @served == old @served + [result] and @sale is none
+
+  sale = @sale.take() else panic("a sale is open")
+  served = Served { sale, given: replace(edit @mat, []), example: replace(edit @example, []) }
+  @drawer.extend(sale.tendered)
+  @drawer.extend(sale.extra)
+  @served.push(served)
+  served
+}
+
+pub fn Till.takings(self) -> Int { @served.sum(it => it.sale.due) }
+
+pub fn Till.expected(self) -> Int { @float + @takings() }
+
+pub fn Till.net_mistakes(self) -> Int {
+  claim result == @served.sum(it => it.sale.change - worth(it.given))
+
+  @served.sum(it => it.mistake())
+}
+
+// This comes from counting the drawer, with no look at the change that was given.
+pub fn Till.discrepancy(self) -> Int {
+  claim if @sale is none {
+    result == @served.sum(it => it.sale.change - worth(it.given))
+  }
+
+  // Nobody who got every sale right is told that her drawer is out.
+  claim if @sale is none and @served.all(it => it.is_right()) { result == 0 }
+
+  worth(@drawer) - @expected()
+}
