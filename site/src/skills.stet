@@ -1,0 +1,23 @@
+// The three things that the drill watches.
+import json { Json }
+import ./sale { Sale }
+
+pub table Skill | title: Str {
+  rounding      | "Rounding"
+  dollar        | "Crossing a dollar"
+  extra         | "Extra coins"
+}
+
+pub Skill is Json
+
+pub fn Skill.is_tested_by(self, sale: Sale) -> Bool {
+  match self {
+    :rounding => sale.needs_rounding()
+    :dollar => sale.crosses_dollar()
+    :extra => sale.has_extra()
+  }
+}
+
+// A wobble is a slip that cost nothing, usually because she caught it.
+pub type Mark = clean | wobble | stumble
+pub Mark is Json

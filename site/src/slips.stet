@@ -1,0 +1,170 @@
+// Follows a count to find where it went wrong.
+//
+// What she called is known. Where she called nothing, each likely false start is tried, and the
+// one from which her pieces best reach the payment is taken to be hers.
+import json { Json }
+import ./count { Calls, Count, running_count }
+import ./money { Piece, dollar, worth }
+import ./sale { Sale }
+import ./skills { Mark, Skill }
+import ./till { Served }
+
+pub table Slip               | skill: Skill? {
+  misrounded(to: Int)        | :rounding
+  rounded_each_line(to: Int) | :rounding
+  extra_ignored              | :extra
+  extra_added                | :extra
+  extra_taken_twice          | :extra
+  missed_dollar              | :dollar
+  stepped_over_dollar        | :dollar
+  dollar_out                 | :dollar
+  lost_count                 | none
+}
+
+pub Slip is Json
+
+// `stumbles` led to wrong change, and `wobbles` didn't.
+pub data Reading { stumbles: List<Slip> = [], wobbles: List<Slip> = [] }
+pub Reading is Json
+
+// A place that a count could have started from, and the slips that lead there.
+data Start { cents: Int, slips: List<Slip> }
+
+// `abandoned` has the count as it stood each time that she went back on it.
+pub fn read_count(served: Served, calls: Calls, abandoned: [Count]) -> Reading {
+  // Right change is never held against her as a stumble.
+  claim if served.is_right() { result.stumbles.is_empty() }
+
+  var reading = Reading {}
+  var harmless = abandoned.flat_map(attempt => caught_slips(served, attempt))
+  if served.is_right() {
+    harmless += called_slips(served.sale, calls)
+    if steps_over_dollar(served, served.given) { harmless.push(:stepped_over_dollar) }
+  } else {
+    reading.stumbles = explain(served.sale, Count { calls, pile: served.given }, is_finished: true)
+  }
+
+  // One remark on each skill is enough.
+  for slip in harmless {
+    if not reading.mentions(slip.skill) { reading.wobbles.push(slip) }
+  }
+
+  reading
+}
+
+fn Reading.mentions(self, skill: Skill?) -> Bool {
+  (@stumbles + @wobbles).any(slip => slip.skill == skill)
+}
+
+// This is none if the sale showed nothing about the skill.
+pub fn Reading.mark(self, skill: Skill, served: Served, calls: Calls) -> Mark? {
+  if not skill.is_tested_by(served.sale) { return none }
+  if @stumbles.any(slip => slip.skill == skill) { return :stumble }
+  if @wobbles.any(slip => slip.skill == skill) { return :wobble }
+
+  // A count that went astray earns credit only for what she called.
+  was_called = match skill {
+    :rounding => calls.total is not none
+    :extra => calls.start is not none
+    :dollar => false
+  }
+
+  went_astray = @stumbles.has(:lost_count) or @stumbles.has(:missed_dollar)
+  if was_called or not went_astray { :clean } else { none }
+}
+
+fn caught_slips(served: Served, attempt: Count) -> List<Slip> {
+  if had_gone_wrong(served, attempt.pile) {
+    explain(served.sale, attempt, is_finished: false).filter(slip => slip != :lost_count)
+  } else {
+    called_slips(served.sale, attempt.calls)
+  }
+}
+
+// Putting a piece back is only a change of mind, unless the count had already gone wrong.
+fn had_gone_wrong(served: Served, pile: [Piece]) -> Bool {
+  last = pile.last() else return false
+  is_off_the_dollar = (served.sale.change - worth(pile)) % dollar != 0
+  left_silver_early = is_off_the_dollar and not last.is_silver() and not silver(pile).is_empty()
+  worth(pile) > served.sale.change or left_silver_early or steps_over_dollar(served, pile)
+}
+
+// Whether her silver passed the next dollar without stopping on it, when the drawer let her stop.
+fn steps_over_dollar(served: Served, pile: [Piece]) -> Bool {
+  gap = served.sale.change % dollar
+  could_stop = gap > 0 and worth(silver(served.example)) == gap
+  could_stop and worth(silver(pile)) > gap and not running_count(0, silver(pile)).has(gap)
+}
+
+fn silver(pile: [Piece]) -> List<Piece> { pile.filter(piece => piece.is_silver()) }
+
+// Where a count ends up, compared with the payment. The less likely that is, the more `doubt` it
+// casts on the start that was supposed.
+table Landing     | doubt: Int {
+  on_payment      | 0
+  a_dollar_out    | 3
+  dollars_out     | 5
+  between_dollars | 6
+}
+
+const doubt_per_slip = 2
+
+fn landing(sale: Sale, reached: Int, is_finished: Bool) -> Landing {
+  over = reached - sale.count_to()
+  if over % dollar != 0 { return :between_dollars }
+  if over == 0 or (over < 0 and not is_finished) { return :on_payment }
+  if over.abs() == dollar { :a_dollar_out } else { :dollars_out }
+}
+
+fn explain(sale: Sale, attempt: Count, is_finished: Bool = true) -> List<Slip> {
+  counted = worth(attempt.pile)
+  start = possible_starts(sale, attempt.calls).min_by(it => {
+    it.slips.size * doubt_per_slip + landing(sale, it.cents + counted, is_finished).doubt
+  }) else panic("there's always a start")
+
+  was_crossing = sale.crosses_dollar() and counted > 0
+  match landing(sale, start.cents + counted, is_finished) {
+    :on_payment => start.slips
+    :a_dollar_out if was_crossing => start.slips + [:dollar_out]
+    :between_dollars if was_crossing => start.slips + [:missed_dollar]
+    else => start.slips + [:lost_count]
+  }
+}
+
+fn called_slips(sale: Sale, calls: Calls) -> List<Slip> { possible_starts(sale, calls)[0].slips }
+
+// The first of these supposes no slip beyond those that she called.
+fn possible_starts(sale: Sale, calls: Calls) -> List<Start> {
+  extra = worth(sale.extra)
+  var starts = List<Start>()
+  for total in possible_totals(sale, calls) {
+    for cents in starts_after_extra(total, extra, calls) {
+      slips = rounding_slips(sale, total) + extra_slips(extra, total - cents)
+      starts.push(Start { cents, slips })
+    }
+  }
+
+  starts
+}
+
+fn possible_totals(sale: Sale, calls: Calls) -> List<Int> {
+  if calls.cash_total(sale) is some(total) { return [total] }
+  wrong_way = if sale.due < sale.total() { sale.due + 5 } else { sale.due - 5 }
+  [sale.due, wrong_way, sale.rounded_by_line()]
+}
+
+fn starts_after_extra(total: Int, extra: Int, calls: Calls) -> List<Int> {
+  if calls.start is some(start) { return [start] }
+  [total - extra, total, total + extra, total - 2 * extra]
+}
+
+fn rounding_slips(sale: Sale, total: Int) -> List<Slip> {
+  if total == sale.due { return [] }
+  if total == sale.rounded_by_line() { [:rounded_each_line(total)] } else { [:misrounded(total)] }
+}
+
+fn extra_slips(extra: Int, taken_off: Int) -> List<Slip> {
+  if taken_off == extra { return [] }
+  if taken_off == 0 { return [:extra_ignored] }
+  if taken_off < 0 { [:extra_added] } else { [:extra_taken_twice] }
+}

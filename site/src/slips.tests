@@ -1,0 +1,91 @@
+import ./money { fewest_pieces }
+import ./samples { pieces, sale_of }
+
+// Each of these is paid with $20. The first two are owed $2.15, and the last is owed $3.
+fn plain() -> Sale { sale_of([1785], [2000]) }
+fn odd_cents() -> Sale { sale_of([1783], [2000]) }
+fn with_extra() -> Sale { sale_of([1720], [2000], extra: [20]) }
+
+fn serve(sale: Sale, given: [Int]) -> Served {
+  Served { sale, given: pieces(given), example: fewest_pieces(sale.change) }
+}
+
+fn stumbles(sale: Sale, given: [Int], calls: Calls = Calls {}) -> List<Slip> {
+  read_count(serve(sale, given), calls, []).stumbles
+}
+
+// She lays down `first_try`, goes back on it, and then gives the right change.
+fn wobbles(sale: Sale, first_try: [Int], calls: Calls = Calls {}) -> List<Slip> {
+  served = serve(sale, fewest_pieces(sale.change).map(piece => piece.cents))
+  read_count(served, Calls {}, [Count { calls, pile: pieces(first_try) }]).wobbles
+}
+
+test "rounding slips are found from the coins alone" {
+  expect stumbles(odd_cents(), [20, 200]) == [:misrounded(1780)]
+  expect stumbles(sale_of([1997], [2000]), []) == [:misrounded(2000)]
+  expect stumbles(sale_of([452, 1332], [2000]), [20, 200]) == [:rounded_each_line(1780)]
+}
+
+test "five cents out isn't blamed on rounding unless rounding could have caused it" {
+  expect stumbles(odd_cents(), [10, 200]) == [:missed_dollar]
+  expect stumbles(plain(), [20, 200]) == [:missed_dollar]
+  expect stumbles(odd_cents(), [20, 200], calls: Calls { total: 1785 }) == [:missed_dollar]
+}
+
+test "a dollar out is a slip in crossing only if there was a dollar to cross" {
+  expect stumbles(plain(), [5, 10, 100, 200]) == [:dollar_out]
+  expect stumbles(plain(), [5, 10, 100]) == [:dollar_out]
+  expect stumbles(plain(), [5, 10, 500]) == [:lost_count]
+  expect stumbles(sale_of([1700], [2000]), [200]) == [:lost_count]
+}
+
+test "each way of mishandling an extra coin is told apart" {
+  expect stumbles(with_extra(), [10, 20, 50, 200]) == [:extra_ignored]
+  expect stumbles(with_extra(), [10, 50, 200]) == [:extra_added]
+  expect stumbles(with_extra(), [20, 100, 200]) == [:extra_taken_twice]
+}
+
+test "one count can have two slips" {
+  expect stumbles(odd_cents(), [20, 100, 200]) == [:misrounded(1780), :dollar_out]
+}
+
+test "a slip that she takes back is a wobble" {
+  expect wobbles(plain(), [20]) == [:missed_dollar]
+  expect wobbles(plain(), [10, 200]) == [:missed_dollar]
+  expect wobbles(plain(), [5, 10, 200, 100]) == [:dollar_out]
+  expect wobbles(odd_cents(), [20]) == [:misrounded(1780)]
+  expect wobbles(odd_cents(), [], calls: Calls { total: 1790 }) == [:misrounded(1790)]
+  expect wobbles(with_extra(), [10, 20, 50, 100]) == [:extra_ignored]
+}
+
+test "a change of mind isn't a wobble" {
+  expect wobbles(plain(), [10]).is_empty()
+  expect wobbles(plain(), [5, 10, 100]).is_empty()
+  expect wobbles(plain(), [200, 10]).is_empty()
+}
+
+test "stepping over the dollar is a wobble only if the drawer let her stop on it" {
+  served = serve(plain(), [50, 20, 20, 20, 5, 100])
+  expect read_count(served, Calls {}, []).wobbles == [:stepped_over_dollar]
+  expect read_count(Served { ..served, example: served.given }, Calls {}, []) == Reading {}
+  expect read_count(serve(plain(), [5, 10, 50, 50, 100]), Calls {}, []) == Reading {}
+}
+
+fn marks(sale: Sale, given: [Int], calls: Calls = Calls {}) -> List<Mark?> {
+  served = serve(sale, given)
+  Skill.all.map(skill => read_count(served, calls, []).mark(skill, served, calls))
+}
+
+test "a skill is marked only when the count showed something about it" {
+  expect marks(odd_cents(), [5, 10, 200]) == [:clean, :clean, none]
+  expect marks(odd_cents(), [20, 200]) == [:stumble, :clean, none]
+  expect marks(odd_cents(), [5, 10, 200], calls: Calls { total: 1780 }) == [:wobble, :clean, none]
+  expect marks(odd_cents(), [50]) == [none, :stumble, none]
+  expect marks(odd_cents(), [50], calls: Calls { total: 1785 }) == [:clean, :stumble, none]
+  expect marks(with_extra(), []) == [none, none, none]
+}
+
+test "wrong change always gets an explanation" (given: List<Piece>) {
+  served = serve(each(plain(), odd_cents(), with_extra()), given.map(piece => piece.cents))
+  expect read_count(served, Calls {}, []).stumbles.is_empty() == served.is_right()
+}
