@@ -1,0 +1,78 @@
+// What the page knows about the trainee, and what it has her practise next.
+import json { Json }
+import random { Rng }
+import ./skills { Mark, Skill }
+
+pub const marks_kept = 8
+
+// Confidence runs from 0 to 100. From the start, two clean sales bring harder customers, and
+// three make a skill solid.
+const first_confidence = 40
+const improving_confidence = 55
+const harder_confidence = 70
+const solid_confidence = 80
+
+pub table Standing | label: Str {
+  unseen           | "Not seen yet"
+  shaky            | "Shaky"
+  improving        | "Getting there"
+  solid            | "Solid"
+}
+
+// Each skill's latest marks, oldest first.
+pub data Learner { marks: Map<Skill, List<Mark>> = Map() }
+pub Learner is Json
+
+pub fn Learner.recent(self, skill: Skill) -> List<Mark> { @marks.get(skill) else [] }
+
+pub fn Learner.record(edit self, skill: Skill, mark: Mark) {
+  edit recent = @marks.get_or_insert(skill, [])
+  recent.push(mark)
+  if recent.size > marks_kept { _ = recent.remove(0) }
+}
+
+table score(mark: Mark) -> Int {
+  :clean   => 100
+  :wobble  => 30
+  :stumble => 0
+}
+
+// Each mark pulls confidence a third of the way to its score, so the latest count for most.
+fn Learner.confidence(self, skill: Skill) -> Int {
+  var level = first_confidence
+  for mark in @recent(skill) { level = (2 * level + score(mark)) / 3 }
+  level
+}
+
+pub fn Learner.standing(self, skill: Skill) -> Standing {
+  if @recent(skill).is_empty() { return :unseen }
+  level = @confidence(skill)
+  if level >= solid_confidence { return :solid }
+  if level >= improving_confidence { :improving } else { :shaky }
+}
+
+// This is none once every skill is solid.
+pub fn Learner.weakest(self) -> Skill? {
+  Skill.all.filter(skill => @standing(skill) != :solid).min_by(skill => @confidence(skill))
+}
+
+pub type Reason = first_look | second_try | practice | stretch
+pub Reason is Json
+
+// What a customer is there to test, and why. Only a `stretch` is meant to be hard.
+pub data Plan { skill: Skill, reason: Reason }
+pub Plan is Json
+
+// A skill that she last stumbled on comes first, and then one that she hasn't met. Otherwise any
+// can come up, and the shakier it is the likelier.
+pub fn Learner.plan(self, edit rng: Rng) -> Plan {
+  stumbled = Skill.all.filter(skill => @recent(skill).last() == :stumble)
+  if rng.choice(stumbled) is some(skill) { return Plan { skill, reason: :second_try } }
+  if Skill.all.first_where(skill => @recent(skill).is_empty()) is some(skill) {
+    return Plan { skill, reason: :first_look }
+  }
+
+  weights = Skill.all.map(skill => F64((120 - @confidence(skill)).pow(2)))
+  skill = Skill.all[rng.weighted(weights) else panic("every weight is positive")]
+  Plan { skill, reason: if @confidence(skill) >= harder_confidence { :stretch } else { :practice } }
+}
