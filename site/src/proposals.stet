@@ -1,0 +1,56 @@
+// Makes up sales that suit a plan. These are only proposals: the till decides which it can change.
+import random { Rng }
+import ./change { is_within }
+import ./customers { Customer }
+import ./learner { Plan }
+import ./money { Piece, dollar, fewest_pieces, worth }
+import ./sale { Sale, cash_total }
+import ./skills { Skill }
+
+const sales_proposed = 120
+const most_extra_coins = 3
+
+// The sale that suits the plan best comes first.
+pub fn propose_sales(customer: Customer, plan: Plan, drawer: [Piece], edit rng: Rng) -> List<Sale> {
+  var sales = List.filled_by(sales_proposed, _ => make_up_sale(customer, plan, edit rng))
+  sales.sort_by(
+    sale => (
+      not plan.skill.is_tested_by(sale),
+      is_hard(sale, plan.skill, drawer) != (plan.reason == :stretch),
+    )
+  )
+  sales
+}
+
+pub fn is_hard(sale: Sale, skill: Skill, drawer: [Piece]) -> Bool {
+  match skill {
+    :rounding => sale.rounded_by_line() != sale.due or sale.due / dollar > sale.total() / dollar
+    :dollar => sale.needs_rounding() and not is_within(fewest_pieces(sale.change), drawer)
+    :extra => sale.needs_rounding() or sale.extra.size > 1
+  }
+}
+
+fn make_up_sale(customer: Customer, plan: Plan, edit rng: Rng) -> Sale {
+  lines = customer.fill_basket(edit rng)
+  due = cash_total(lines)
+  notes = choose_notes(due, edit rng)
+  extra = if plan.skill == :extra { choose_extra(due, edit rng) } else { [] }
+  Sale.paid_with(lines, notes, extra) else panic("the notes cover the total")
+}
+
+// People pay up to the next ten, twenty or fifty dollars.
+fn choose_notes(due: Int, edit rng: Rng) -> List<Piece> {
+  step = [10, 20, 50][rng.below(3)] * dollar
+  var notes = fewest_pieces(due.ceil_div(step) * step)
+
+  // Nobody adds a note when the others are enough.
+  while worth(notes[..notes.size - 1]) >= due { _ = notes.pop() }
+  notes
+}
+
+// A customer offers the part of the total that spoils a round 50c, dollar or five dollars.
+fn choose_extra(due: Int, edit rng: Rng) -> List<Piece> {
+  odd_parts = [50, dollar, 5 * dollar].map(round => due % round).filter(part => 0 < part < due)
+  offers = odd_parts.map(fewest_pieces).filter(coins => coins.size <= most_extra_coins)
+  rng.choice(offers) else []
+}

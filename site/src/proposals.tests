@@ -1,0 +1,37 @@
+import ./samples { pieces, sale_of }
+
+test "the first proposal tests the planned skill, and is gentle for a second try" {
+  var rng = random.new(7)
+  plan = Plan { skill: Skill.all[each(0..3)], reason: :second_try }
+  for customer in Customer.all {
+    sale = propose_sales(customer, plan, [], edit rng)[0]
+    expect plan.skill.is_tested_by(sale) and not is_hard(sale, plan.skill, [])
+  }
+}
+
+test "a stretch is hard" {
+  var rng = random.new(7)
+  plan = Plan { skill: Skill.all[each(0..3)], reason: :stretch }
+  sale = propose_sales(:kirra, plan, [], edit rng)[0]
+  expect plan.skill.is_tested_by(sale) and is_hard(sale, plan.skill, [])
+}
+
+test "what makes a sale hard" {
+  expect is_hard(sale_of([452, 1232], [2000]), :rounding, [])
+  expect is_hard(sale_of([1798], [2000]), :rounding, [])
+  expect not is_hard(sale_of([1801], [2000]), :rounding, [])
+  expect is_hard(sale_of([1981], [2000]), :dollar, pieces([10, 10]))
+  expect not is_hard(sale_of([1981], [2000]), :dollar, pieces([20]))
+  expect is_hard(sale_of([1720], [2000], extra: [200, 20]), :extra, [])
+  expect not is_hard(sale_of([1720], [2000], extra: [20]), :extra, [])
+}
+
+test "extra coins always even the change up, and no note is needless" {
+  var rng = random.new(7)
+  for customer in Customer.all {
+    for sale in propose_sales(customer, Plan { skill: :extra, reason: :practice }, [], edit rng) {
+      expect not sale.has_extra() or (sale.change % 50 == 0 and sale.count_from() > 0)
+      expect sale.tendered.all(note => worth(sale.tendered) - note.cents < sale.due)
+    }
+  }
+}
