@@ -1,5 +1,6 @@
 // A count as the trainee makes it: the figures that she calls, and the pieces that she lays down.
 import json { Json }
+import random
 import ./money { Piece, worth }
 import ./sale { Sale }
 
@@ -17,6 +18,42 @@ pub fn Calls.count_from(self, sale: Sale) -> Int? {
 
 pub fn Calls.cash_total(self, sale: Sale) -> Int? {
   if sale.needs_rounding() { @total } else { sale.due }
+}
+
+pub type Question = cash_total | start_after_extra(total: Int)
+
+pub fn Calls.next_question(self, sale: Sale) -> Question? {
+  total = @cash_total(sale) else return :cash_total
+  if sale.has_extra() and @start is none { :start_after_extra(total) } else { none }
+}
+
+// A figure that isn't among the question's choices is ignored.
+pub fn Calls.answer(edit self, sale: Sale, cents: Int) {
+  question = @next_question(sale) else return
+  if not question.choices(sale).has(cents) { return }
+  if question is :cash_total { @total = cents } else { @start = cents }
+}
+
+pub fn Question.choices(self, sale: Sale) -> List<Int> {
+  match self {
+    :cash_total => {
+      below = sale.total() / 5 * 5
+      [below - 5, below, below + 5, below + 10]
+    }
+    :start_after_extra(total) => {
+      var starts = starts_after_extra(total, worth(sale.extra)).filter(cents => cents >= 0)
+
+      // The right one mustn't always be in the same place, nor move while she's looking.
+      var rng = random.new(sale.total())
+      rng.shuffle(edit starts)
+      starts
+    }
+  }
+}
+
+// The right start comes first, and then those from ignoring, adding and doubling the extra coins.
+pub fn starts_after_extra(total: Int, extra: Int) -> List<Int> {
+  [total - extra, total, total + extra, total - 2 * extra]
 }
 
 // The figure that's said as each piece goes down.

@@ -15,3 +15,15 @@ test "extra coins need a call of their own" {
   expect Calls { total: 1720 }.count_from(sale) is none
   expect Calls { total: 1720, start: 1700 }.count_from(sale) == 1700
 }
+
+test "she's asked for the total and then the start, and only a choice is taken" {
+  sale = sale_of([1721], [2000], extra: [20])
+  var calls = Calls {}
+  expect calls.next_question(sale)?.choices(sale) == [1715, 1720, 1725, 1730]
+  calls.answer(sale, -Int.max_value())
+  expect calls == Calls {}
+  calls.answer(sale, 1725)
+  expect calls.next_question(sale)?.choices(sale).sorted() == [1685, 1705, 1725, 1745]
+  calls.answer(sale, 1705)
+  expect calls == Calls { total: 1725, start: 1705 } and calls.next_question(sale) is none
+}

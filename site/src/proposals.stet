@@ -1,6 +1,6 @@
 // Makes up sales that suit a plan. These are only proposals: the till decides which it can change.
 import random { Rng }
-import ./change { is_within }
+import ./change { find_change, is_within }
 import ./customers { Customer }
 import ./learner { Plan }
 import ./money { Piece, dollar, fewest_pieces, worth }
@@ -9,17 +9,19 @@ import ./skills { Skill }
 
 const sales_proposed = 120
 const most_extra_coins = 3
+const comfortable_handful = 7
 
 // The sale that suits the plan best comes first.
 pub fn propose_sales(customer: Customer, plan: Plan, drawer: [Piece], edit rng: Rng) -> List<Sale> {
-  var sales = List.filled_by(sales_proposed, _ => make_up_sale(customer, plan, edit rng))
-  sales.sort_by(
-    sale => (
-      not plan.skill.is_tested_by(sale),
-      is_hard(sale, plan.skill, drawer) != (plan.reason == :stretch),
-    )
-  )
-  sales
+  sales = List.filled_by(sales_proposed, _ => make_up_sale(customer, plan, edit rng))
+  judged = sales.map(sale => (faults(sale, plan, drawer), sale))
+  judged.sorted_by(pair => pair.0).map(pair => pair.1)
+}
+
+// The ways that a sale can fall short of the plan, with the worst first.
+fn faults(sale: Sale, plan: Plan, drawer: [Piece]) -> (Bool, Bool, Bool) {
+  is_wrong_level = is_hard(sale, plan.skill, drawer) != (plan.reason == :stretch)
+  (not plan.skill.is_tested_by(sale), is_tedious(sale, drawer), is_wrong_level)
 }
 
 pub fn is_hard(sale: Sale, skill: Skill, drawer: [Piece]) -> Bool {
@@ -28,6 +30,11 @@ pub fn is_hard(sale: Sale, skill: Skill, drawer: [Piece]) -> Bool {
     :dollar => sale.needs_rounding() and not is_within(fewest_pieces(sale.change), drawer)
     :extra => sale.needs_rounding() or sale.extra.size > 1
   }
+}
+
+// Change that takes a fistful of small coins teaches little, and empties the drawer early.
+fn is_tedious(sale: Sale, drawer: [Piece]) -> Bool {
+  find_change(sale.change, drawer) is some(pile) and pile.size > comfortable_handful
 }
 
 fn make_up_sale(customer: Customer, plan: Plan, edit rng: Rng) -> Sale {

@@ -3,7 +3,7 @@
 // What she called is known. Where she called nothing, each likely false start is tried, and the
 // one from which her pieces best reach the payment is taken to be hers.
 import json { Json }
-import ./count { Calls, Count, running_count }
+import ./count { Calls, Count, running_count, starts_after_extra }
 import ./money { Piece, dollar, worth }
 import ./sale { Sale }
 import ./skills { Mark, Skill }
@@ -138,7 +138,13 @@ fn possible_starts(sale: Sale, calls: Calls) -> List<Start> {
   extra = worth(sale.extra)
   var starts = List<Start>()
   for total in possible_totals(sale, calls) {
-    for cents in starts_after_extra(total, extra, calls) {
+    figures: List<Int> = if calls.start is some(start) {
+      [start]
+    } else {
+      starts_after_extra(total, extra)
+    }
+
+    for cents in figures {
       slips = rounding_slips(sale, total) + extra_slips(extra, total - cents)
       starts.push(Start { cents, slips })
     }
@@ -151,11 +157,6 @@ fn possible_totals(sale: Sale, calls: Calls) -> List<Int> {
   if calls.cash_total(sale) is some(total) { return [total] }
   wrong_way = if sale.due < sale.total() { sale.due + 5 } else { sale.due - 5 }
   [sale.due, wrong_way, sale.rounded_by_line()]
-}
-
-fn starts_after_extra(total: Int, extra: Int, calls: Calls) -> List<Int> {
-  if calls.start is some(start) { return [start] }
-  [total - extra, total, total + extra, total - 2 * extra]
 }
 
 fn rounding_slips(sale: Sale, total: Int) -> List<Slip> {

@@ -1,0 +1,124 @@
+// A shift: a queue of customers at one till, and what the trainee did with each.
+import json { Json }
+import random { Rng }
+import ./count { Calls, Count }
+import ./customers { Customer }
+import ./floats { float_for }
+import ./learner { Learner, Plan }
+import ./money { Piece }
+import ./proposals { propose_sales }
+import ./skills { Skill }
+import ./slips { Reading, read_count }
+import ./till { Till }
+
+pub const customers_a_shift = 8
+
+pub type Stage = counting | reviewing | cashed_up
+
+// `reading` is empty until the change has been handed over.
+pub data Visit {
+  customer: Customer,
+  plan: Plan,
+  calls: Calls = Calls {},
+  reading: Reading = Reading {},
+}
+
+pub Visit is Json
+
+pub type Shift {
+  pub readonly number: Int,
+  pub readonly till: Till,
+  pub readonly visit: Visit,
+  earlier_visits: List<Visit> = [],
+  abandoned: List<Count> = [],
+  is_backing_up: Bool = false,
+  is_cashed_up: Bool = false,
+}
+  // Each sale has its visit, and the drawer is only cashed up once the last customer has gone.
+  claim @till.served.size == @earlier_visits.size + (if @till.sale is none { 1 } else { 0 })
+  claim @earlier_visits.size < customers_a_shift
+  claim if @is_cashed_up {
+    @till.sale is none and @till.served.size == customers_a_shift
+  }
+
+pub Shift is Json
+
+pub fn Shift.new(number: Int, learner: Learner, edit rng: Rng) -> Shift {
+  var till = Till(float_for(number).pieces())
+  visit = welcome(edit till, [], learner, edit rng)
+  Shift { number, till, visit }
+}
+
+// Brings in someone who hasn't been in yet, with a sale that's chosen for the learner.
+fn welcome(edit till: Till, earlier: [Visit], learner: Learner, edit rng: Rng) -> Visit {
+  strangers = Customer.all.filter(it => earlier.all(visit => visit.customer != it))
+  customer = rng.choice(strangers) else panic("there are more customers than a shift has")
+  plan = learner.plan(edit rng)
+  wanted = propose_sales(customer, plan, till.drawer, edit rng)
+  till.open_sale(wanted, customer.fill_basket(edit rng))
+  Visit { customer, plan }
+}
+
+pub fn Shift.stage(self) -> Stage {
+  if @is_cashed_up { :cashed_up } else if @till.sale is none { :reviewing } else { :counting }
+}
+
+pub fn Shift.visits(self) -> List<Visit> { @earlier_visits + [@visit] }
+
+pub fn Shift.customer_number(self) -> Int { @earlier_visits.size + 1 }
+
+pub fn Shift.is_on_last_customer(self) -> Bool { @customer_number() == customers_a_shift }
+
+// What she can do while a customer waits for change.
+pub type Move = call(cents: Int) | pick_up(Piece) | put_back(position: Int) | start_again
+
+// This and the methods below do nothing at the wrong stage, so a repeated click is harmless.
+pub fn Shift.make(edit self, move: Move) {
+  sale = @till.sale else return
+  match move {
+    :call(cents) => @visit.calls.answer(sale, cents)
+    :pick_up(piece) => @till.pick_up(piece)
+    :put_back(position) => {
+      if not (0 <= position < @till.mat.size) { return }
+      @abandon_count()
+      @till.put_back(position)
+    }
+    :start_again => {
+      @abandon_count()
+      @till.put_all_back()
+      @visit.calls = Calls {}
+    }
+  }
+
+  @is_backing_up = move is :put_back(_) | :start_again
+}
+
+// Several pieces put back in a row are one second thought, so only the first is kept.
+fn Shift.abandon_count(edit self) {
+  if not @is_backing_up {
+    @abandoned.push(Count { calls: @visit.calls, pile: @till.mat })
+  }
+}
+
+pub fn Shift.hand_over(edit self, edit learner: Learner) {
+  if @stage() != :counting { return }
+  served = @till.hand_over()
+  @visit.reading = read_count(served, @visit.calls, @abandoned)
+  (@abandoned, @is_backing_up) = ([], false)
+  for skill in Skill.all {
+    if @visit.reading.mark(skill, served, @visit.calls) is some(mark) {
+      learner.record(skill, mark)
+    }
+  }
+}
+
+// Brings in the next customer, or cashes up after the last.
+pub fn Shift.move_on(edit self, learner: Learner, edit rng: Rng) {
+  if @stage() != :reviewing { return }
+  if @is_on_last_customer() {
+    @is_cashed_up = true
+  } else {
+    @earlier_visits.push(@visit)
+    @visit = welcome(edit @till, @earlier_visits, learner, edit rng)
+  }
+}

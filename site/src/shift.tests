@@ -1,0 +1,78 @@
+import ./change { find_change }
+import ./money { fewest_pieces, worth }
+import ./sale { Sale }
+
+fn open_sale(shift: Shift) -> Sale { shift.till.sale else panic("no sale is open") }
+
+// Works a shift, giving the amount that `intend` picks, or the right one if that can't be made.
+fn work(number: Int, edit learner: Learner, intend: fn(Sale) -> Int) -> Shift {
+  var rng = random.new(number)
+  var shift = Shift(number, learner, edit rng)
+  while shift.stage() != :cashed_up {
+    sale = open_sale(shift)
+    right = find_change(sale.change, shift.till.drawer) else panic("the sale can't be changed")
+    pile = find_change(intend(sale), shift.till.drawer) else right
+    for piece in pile { shift.make(:pick_up(piece)) }
+    shift.hand_over(edit learner)
+    shift.move_on(learner, edit rng)
+  }
+
+  shift
+}
+
+test "a careful trainee balances, and often has to work round a shortage" {
+  var learner = Learner {}, worked_round = 0, as_planned = 0
+  for number in 1..=20 {
+    shift = work(number, edit learner, sale => sale.change)
+    expect shift.till.discrepancy() == 0
+    expect Set.of(shift.visits().map(visit => visit.customer)).size == 8
+    for index, served in shift.till.served {
+      if served.given.reversed() != fewest_pieces(served.sale.change) { worked_round += 1 }
+      if shift.visits()[index].plan.skill.is_tested_by(served.sale) { as_planned += 1 }
+    }
+  }
+
+  expect learner.weakest() is none
+  expect worked_round >= 50 and as_planned == 160
+}
+
+test "someone who ignores extra coins is sent customers who offer them" {
+  var learner = Learner {}
+  shift = work(1, edit learner, sale => sale.change - worth(sale.extra))
+  expect shift.till.served.count(it => it.sale.has_extra()) >= 5
+  expect learner.recent(:extra)[..2] == [:stumble, :stumble]
+}
+
+test "a shift goes on after the whole drawer has been given away" {
+  var rng = random.new(3), learner = Learner {}
+  var shift = Shift(1, learner, edit rng)
+  for _ in 0..customers_a_shift {
+    expect find_change(open_sale(shift).change, shift.till.drawer) is not none
+    for piece in copy shift.till.drawer { shift.make(:pick_up(piece)) }
+    shift.hand_over(edit learner)
+    shift.move_on(learner, edit rng)
+  }
+
+  expect shift.stage() == :cashed_up
+}
+
+test "handing over or moving on twice counts once" (moves: List<Move>) {
+  var rng = random.new(3), learner = Learner {}
+  var shift = Shift(1, learner, edit rng)
+  for move in moves { shift.make(move) }
+  for _ in 0..2 { shift.hand_over(edit learner) }
+  for _ in 0..2 { shift.move_on(learner, edit rng) }
+  expect (shift.till.served.size, shift.customer_number()) == (1, 2)
+  expect learner.recent(:rounding).size <= 1
+}
+
+test "pieces that go back in a row are one second thought" {
+  var rng = random.new(3)
+  var shift = Shift(1, Learner {}, edit rng)
+  moves: List<Move> = [
+    :pick_up(:five_cents), :pick_up(:ten_cents), :put_back(1), :put_back(0), :pick_up(:one_dollar),
+    :start_again,
+  ]
+  for move in moves { shift.make(move) }
+  expect shift.abandoned.map(attempt => worth(attempt.pile)) == [15, 100]
+}
