@@ -131,3 +131,8 @@ pub fn Till.discrepancy(self) -> Int {
 
   worth(@drawer) - @expected()
 }
+
+// The open sale, or else the one that has just finished.
+pub fn Till.latest_sale(self) -> Sale? {
+  if @sale is none { @served.last()?.sale } else { @sale }
+}

@@ -1,0 +1,19 @@
+// The page's state. It's saved in the browser at every move, and shared by all its tabs.
+import storage
+import ./rules/drill { Drill }
+import ./rules/shift { Move }
+
+live saved = storage.slot("counting-back.drill", Drill())
+
+pub live shift = @saved.value.shift
+
+pub fn make(move: Move) { @saved.change(it => it.shift.make(move)) }
+
+pub fn hand_over() { @saved.change(it => it.hand_over()) }
+
+pub fn move_on() {
+  seed = fresh_seed()
+  @saved.change(it => it.move_on(seed))
+}
+
+fn fresh_seed() -> Int { Random.below(1_000_000_000) }

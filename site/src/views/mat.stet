@@ -1,0 +1,70 @@
+// The mat between the docket and the payment, where change is counted out.
+import ../rules/count { Calls, Question }
+import ../rules/money { Piece, dollars, spoken, worth }
+import ../rules/sale { Sale }
+import ../session
+import ./track { Track }
+
+pub view Mat(sale: Sale, calls: Calls, pile: [Piece]) {
+  start = calls.count_from(sale)
+
+  <section class="mat" aria-label="Counting mat">
+    <div class="prompt" tabindex="-1" autofocus>
+      if calls.next_question(sale) is some(question) {
+        <Ask question={question} sale={sale}/>
+      } else if start is some(cents) {
+        <p>
+          "Count up from "
+          <b>{dollars(cents)}</b>
+          " to "
+          <b>{spoken(sale.count_to())}</b>
+          ", out of the drawer."
+        </p>
+      }
+    </div>
+    <div aria-live="polite">
+      <Track
+        start={start}
+        pile={pile}
+        label="Your count"
+        can_put_back
+        on.put_back={session.make(:put_back(value))}
+      />
+    </div>
+    <footer>
+      <button
+        class="again"
+        disabled={pile.is_empty() and calls == Calls {}}
+        on.click={session.make(:start_again)}
+      >
+        "Start again"
+      </button>
+      <button
+        class.go={not pile.is_empty()}
+        on.click={if event.click_count <= 1 { session.hand_over() }}
+      >
+        if pile.is_empty() { "No change to give" } else { "Hand it over" }
+      </button>
+    </footer>
+  </section>
+}
+
+view Ask(question: Question, sale: Sale) {
+  <p id="question">
+    match question {
+      :cash_total => { "What’s " <b>{dollars(sale.total())}</b> " in cash?" }
+      :start_after_extra(total) => {
+        <b>{dollars(total)}</b> ", and an extra " <b>{spoken(worth(sale.extra))}</b>
+        ". Count up to {spoken(sale.count_to())} from…"
+      }
+    }
+  </p>
+  <div class="choices" role="group" aria-labelledby="question">
+    for cents in question.choices(sale) {
+      // A double click mustn't answer the next question too.
+      <button on.click={if event.click_count <= 1 { session.make(:call(cents)) }}>
+        {dollars(cents)}
+      </button>
+    }
+  </div>
+}
