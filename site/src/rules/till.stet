@@ -136,3 +136,8 @@ pub fn Till.discrepancy(self) -> Int {
 pub fn Till.latest_sale(self) -> Sale? {
   if @sale is none { @served.last()?.sale } else { @sale }
 }
+
+// This is none once another sale has opened.
+pub fn Till.just_served(self) -> Served? {
+  if @sale is none { @served.last() } else { none }
+}

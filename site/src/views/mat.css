@@ -13,6 +13,11 @@
   color: var(--cream);
 }
 
+.wrong { background: radial-gradient(at 50% 30%, #80331c, #5c2212); }
+
+h2 { margin: 0; color: inherit; font-size: 1.6rem; }
+.ending { font-style: italic; }
+
 .prompt {
   display: flex;
   align-items: center;

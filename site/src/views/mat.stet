@@ -1,7 +1,9 @@
 // The mat between the docket and the payment, where change is counted out.
+import ../rules/advice { verdict }
 import ../rules/count { Calls, Question }
 import ../rules/money { Piece, dollars, spoken, worth }
 import ../rules/sale { Sale }
+import ../rules/till { Served }
 import ../session
 import ./track { Track }
 
@@ -67,4 +69,22 @@ view Ask(question: Question, sale: Sale) {
       </button>
     }
   </div>
+}
+
+// Her pieces are counted again from the right start, which shows where they really ended up.
+pub view CheckedMat(served: Served) {
+  <section class="mat" class.wrong={not served.is_right()} aria-label="Counting mat">
+    <div class="prompt" id="verdict">
+      <h2>{verdict(served)}</h2>
+      <p>"You gave " <b>{dollars(worth(served.given))}</b></p>
+    </div>
+    <Track start={served.sale.count_from()} pile={served.given} label="Your count, checked"/>
+    <p class="ending">
+      if served.is_right() {
+        "…and that makes {spoken(served.sale.count_to())}."
+      } else {
+        "It should have ended on {spoken(served.sale.count_to())}."
+      }
+    </p>
+  </section>
 }

@@ -1,0 +1,63 @@
+import test_tabs { css }
+import ./rules/samples { sale_of }
+import ./trainee { figures, lay_down, on_mat, open_with }
+
+with test_tabs
+
+test "any correct combination is accepted, in any order" {
+  tab = open_with(sale_of([1783], [2000]))
+  lay_down(tab, each("5c 10c $2", "$2 10c 5c", "5c $1 5c $1 5c"))
+  tab.click("Hand it over")
+  expect tab.is_visible("Spot on") and tab.is_visible("A clean count")
+  expect tab.texts(css(".working")) == ["$20.00 paid − $17.85 in cash = $2.15 change"]
+}
+
+test "a rounding slip is explained, and both counts are shown from the right start" {
+  tab = open_with(sale_of([1783], [2000]))
+  tab.click("$17.80")
+  lay_down(tab, "20c $2")
+  expect tab.count(css(".rounded")) == 0
+  tab.click("Hand it over")
+  expect tab.texts(css("#verdict > *")) == ["5c too much", "You gave $2.20"]
+  expect tab.texts(css(".rounded dd")) == ["$17.85"]
+  expect tab.texts(css(".stumble p"))
+    == ["Looks like you rounded to $17.80. An ending of 3, 4, 8 or 9 goes up, so $17.83 is $17.85."]
+  expect figures(tab) == ["$17.85", "$18.05", "$20.05"]
+  expect tab.texts(css(".example .figure")) == ["$17.85", "$17.90", "$18.00", "$20.00"]
+}
+
+test "an ignored coin is noticed, and the example does without the 50c that the drawer lacks" {
+  tab = open_with(sale_of([1770], [2000], extra: [20]))
+  lay_down(tab, "10c 20c $2")
+  tab.click("Hand it over")
+  expect tab.is_visible("20c too little") and tab.texts(css(".stumble b")) == ["Extra coins"]
+  expect tab.texts(css(".example .cash")) == ["10c", "20c", "20c", "$2"]
+  expect figures(tab) == ["$17.50", "$17.60", "$17.80", "$19.80"]
+  expect tab.texts(css(".working")) == ["$20.20 paid − $17.70 in cash = $2.50 change"]
+}
+
+test "a slip that she puts right costs nothing, but is noticed" {
+  tab = open_with(sale_of([1785], [2000]))
+  lay_down(tab, "20c")
+  tab.click("Put back 20c")
+  lay_down(tab, "5c 10c $2")
+  tab.click("Hand it over")
+  expect tab.is_visible("Spot on")
+  expect tab.texts(css("#remarks b")) == ["Crossing a dollar: no harm done"]
+}
+
+test "a total that rounds to the note needs no change" {
+  tab = open_with(sale_of([1998], [2000]))
+  tab.click("No change to give")
+  expect tab.is_visible("Spot on")
+}
+
+test "double clicks neither skip the verdict nor take a coin for the next customer" {
+  tab = open_with(sale_of([1800], [2000]))
+  lay_down(tab, "$2")
+  tab.double_click("Hand it over")
+  expect tab.is_visible("Spot on")
+  tab.double_click("Next customer")
+  expect on_mat(tab).is_empty()
+  expect tab.texts(css("#stock-twenty_dollars, #stock-two_dollars")) == ["4 left", "1 left"]
+}

@@ -1,0 +1,54 @@
+// What the trainee is told about a sale once it's over.
+import ./money { dollar, dollars, spoken, worth }
+import ./sale { Sale }
+import ./slips { Slip }
+import ./till { Served }
+
+pub fn verdict(served: Served) -> Text {
+  if served.is_right() { return "Spot on" }
+  amount = spoken(served.mistake().abs())
+  if served.mistake() < 0 { "{amount} too much" } else { "{amount} too little" }
+}
+
+// The sum behind the count.
+pub fn working(sale: Sale) -> Text {
+  "{dollars(sale.paid())} paid − {dollars(sale.due)} in cash = {dollars(sale.change)} change"
+}
+
+pub fn topic(slip: Slip) -> Text { slip.skill?.title else "Keeping count" }
+
+pub fn advice(slip: Slip, sale: Sale) -> Text {
+  extra = spoken(worth(sale.extra))
+  take_it_off = "Take it off the total once, and count from {dollars(sale.count_from())}."
+  match slip {
+    :misrounded(to) => "Looks like you rounded to {dollars(to)}. {how_to_round(sale)}"
+    :rounded_each_line(to) =>
+      "Rounding each line gives {dollars(to)}, but only the total is rounded. {how_to_round(sale)}"
+    :extra_ignored => "Looks like the extra {extra} was left out. {take_it_off}"
+    :extra_added => "Looks like the extra {extra} was added on. {take_it_off}"
+    :extra_taken_twice => "Looks like the extra {extra} came off twice. {take_it_off}"
+    :missed_dollar => "The silver didn’t land on a dollar. {way_to_dollar(sale)}"
+    :stepped_over_dollar =>
+      "That works, but it’s easier to stop on the dollar. {way_to_dollar(sale)}"
+    :dollar_out => "The count slipped by a whole dollar. {way_from_dollar(sale)}"
+    :lost_count => "Keep counting until you reach {spoken(sale.count_to())}, and go no further."
+  }
+}
+
+fn how_to_round(sale: Sale) -> Text {
+  rule = if sale.due < sale.total() { "1, 2, 6 or 7 goes down" } else { "3, 4, 8 or 9 goes up" }
+  "An ending of {rule}, so {dollars(sale.total())} is {dollars(sale.due)}."
+}
+
+fn next_dollar(sale: Sale) -> Int { sale.count_from().ceil_div(dollar) * dollar }
+
+fn way_to_dollar(sale: Sale) -> Text {
+  (start, stop) = (sale.count_from(), next_dollar(sale))
+  "From {dollars(start)}, it’s {spoken(stop - start)} to {spoken(stop)}."
+}
+
+fn way_from_dollar(sale: Sale) -> Text {
+  (stop, end) = (next_dollar(sale), sale.count_to())
+  if stop == end { return "The silver alone reaches {spoken(end)}." }
+  "The silver reaches {spoken(stop)}, and {spoken(end - stop)} more makes {spoken(end)}."
+}
