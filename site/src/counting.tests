@@ -74,3 +74,9 @@ test "the drill works when what's saved is damaged, and nothing more can be save
   lay_down(tab, "5c 20c")
   expect figures(tab) == ["$22.35", "$22.40", "$22.60"]
 }
+
+test "a double click answers only one question" {
+  tab = open_with(sale_of([1721], [2000], extra: [20]))
+  tab.double_click("$17.20")
+  expect tab.count(css(".choices button")) == 4 and figures(tab).is_empty()
+}

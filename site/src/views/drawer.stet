@@ -29,15 +29,6 @@ pub view Drawer(pieces: [Piece]) {
 }
 
 view Slot(piece: Piece, left: Int) {
-  var was_clicked = false
-
-  // The drawer opens where "Next customer" was, so half of a double click on that may land here.
-  fn pick_up(click_count: Int) {
-    if click_count > 1 and not @was_clicked { return }
-    @was_clicked = true
-    session.make(:pick_up(piece))
-  }
-
   places = if piece.is_note() { note_places[..] } else { coin_places[..] }
   stock = if left == 0 { "none left" } else { "{left} left" }
 
@@ -47,7 +38,7 @@ view Slot(piece: Piece, left: Int) {
     aria-label="Take {piece.label}"
     aria-describedby="stock-{piece.name}"
     aria-disabled={left == 0}
-    on.click={pick_up(event.click_count)}
+    on.click={session.make(:pick_up(piece))}
   >
     <span class="heap" aria-hidden="true">
       if left == 0 { <span class="bare">{piece.label}</span> }

@@ -41,10 +41,7 @@ pub view Mat(sale: Sale, calls: Calls, pile: [Piece]) {
       >
         "Start again"
       </button>
-      <button
-        class.go={not pile.is_empty()}
-        on.click={if event.click_count <= 1 { session.hand_over() }}
-      >
+      <button class.go={not pile.is_empty()} on.click={session.hand_over()}>
         if pile.is_empty() { "No change to give" } else { "Hand it over" }
       </button>
     </footer>
@@ -61,12 +58,11 @@ view Ask(question: Question, sale: Sale) {
       }
     }
   </p>
-  <div class="choices" role="group" aria-labelledby="question">
+
+  // Each question gets new buttons, so that a double click can't answer two.
+  <div key={question == :cash_total} class="choices" role="group" aria-labelledby="question">
     for cents in question.choices(sale) {
-      // A double click mustn't answer the next question too.
-      <button on.click={if event.click_count <= 1 { session.make(:call(cents)) }}>
-        {dollars(cents)}
-      </button>
+      <button on.click={session.make(:call(cents))}>{dollars(cents)}</button>
     }
   </div>
 }
