@@ -16,4 +16,9 @@ pub fn move_on() {
   @saved.change(it => it.move_on(seed))
 }
 
+pub fn start_next_shift() {
+  seed = fresh_seed()
+  @saved.change(it => it.start_next_shift(seed))
+}
+
 fn fresh_seed() -> Int { Random.below(1_000_000_000) }

@@ -1,7 +1,9 @@
 // What the page tests do at the counter.
 import json
 import test_tabs { BrowserTab, css, open_blank_tab }
+import ./rules/change { find_change }
 import ./rules/floats { float_for }
+import ./rules/money { Piece }
 import ./rules/sale { Sale }
 import ./rules/till { Till }
 
@@ -27,3 +29,40 @@ pub fn lay_down(tab: BrowserTab, labels: Str) {
 pub fn figures(tab: BrowserTab) -> List<Text> { tab.texts(css(".mat .figure")) }
 
 pub fn on_mat(tab: BrowserTab) -> List<Text> { tab.texts(css(".mat .cash")) }
+
+// Reads an amount such as "35c", "$2", "$12.05" or "−$0.05".
+pub fn cents_in(amount: Str) -> Int {
+  digits = amount.bytes.filter(byte => byte.is_digit()).utf8_lossy()
+  number = digits.to_int() else panic("not an amount")
+  cents = if amount.has('.') or amount.ends_with("c") { number } else { number * 100 }
+  if amount.starts_with("−") { -cents } else { cents }
+}
+
+pub fn amounts(tab: BrowserTab, selector: Str) -> List<Int> {
+  tab.texts(css(selector)).map(text => cents_in(text))
+}
+
+// This goes only by what's on the screen, and has its own rounding.
+pub fn cash_due(tab: BrowserTab) -> Int {
+  total = amounts(tab, ".docket .item dd").sum()
+  total + [0, -1, -2, 2, 1][total % 5]
+}
+
+// Hands over the right change and `too_much` more, or the right change if the drawer can't make
+// that. Returns how much too much was given.
+pub fn serve(tab: BrowserTab, too_much: Int = 0) -> Int {
+  owed = amounts(tab, ".payment strong").sum() - cash_due(tab)
+  drawer = Piece.all.flat_map(piece => List.filled(stock(tab, piece), piece))
+  right = find_change(owed, drawer) else panic("the drawer can't change this sale")
+  pile = find_change(owed + too_much, drawer) else right
+  for piece in pile { tab.click("Take {piece.label}") }
+  tab.click(if pile.is_empty() { "No change to give" } else { "Hand it over" })
+  pile.sum(piece => piece.cents) - owed
+}
+
+fn stock(tab: BrowserTab, piece: Piece) -> Int {
+  (number, _) = tab.texts(css("#stock-{piece.name}"))[0].cut(' ')
+  if number == "none" { 0 } else { number.to_int() else panic("not a count") }
+}
+
+pub fn move_on(tab: BrowserTab) { tab.click(css(".debrief .go")) }

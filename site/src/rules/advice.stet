@@ -1,13 +1,31 @@
-// What the trainee is told about a sale once it's over.
+// What the trainee is told about a sale or a shift once it's over.
 import ./money { dollar, dollars, spoken, worth }
 import ./sale { Sale }
 import ./slips { Slip }
-import ./till { Served }
+import ./till { Served, Till }
 
 pub fn verdict(served: Served) -> Text {
   if served.is_right() { return "Spot on" }
   amount = spoken(served.mistake().abs())
   if served.mistake() < 0 { "{amount} too much" } else { "{amount} too little" }
+}
+
+pub fn balance(discrepancy: Int) -> Text {
+  if discrepancy == 0 { return "balanced" }
+  amount = dollars(discrepancy.abs())
+  if discrepancy < 0 { "{amount} short" } else { "{amount} over" }
+}
+
+pub fn closing_remark(till: Till) -> Text {
+  wrong = till.served.size - till.sales_right()
+  if wrong == 0 {
+    return "Every customer got the right change. Who needs a register?"
+  }
+
+  tally = "{wrong.with_noun("customer", "customers")} got the wrong change"
+  if till.discrepancy() == 0 { return "{tally}, and the mistakes happened to cancel out." }
+  if till.discrepancy() < 0 { return "{tally}. On balance, the roadhouse paid for it." }
+  "{tally}. That extra money isn’t ours."
 }
 
 // The sum behind the count.

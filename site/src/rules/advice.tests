@@ -15,3 +15,5 @@ test "advice on crossing a dollar gives each leg of the count" {
   with_extra = sale_of([1770], [2000], extra: [20])
   expect advice(:missed_dollar, with_extra).ends_with("From $17.50, it’s 50c to $18.")
 }
+
+expect [-5, 0, 120].map(balance) == ["$0.05 short", "balanced", "$1.20 over"]

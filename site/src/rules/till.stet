@@ -110,6 +110,10 @@ pub fn Till.hand_over(edit self) -> Served {
   served
 }
 
+pub fn Till.sales_right(self) -> Int { @served.count(it => it.is_right()) }
+
+pub fn Till.docket_totals(self) -> Int { @served.sum(it => it.sale.total()) }
+
 pub fn Till.takings(self) -> Int { @served.sum(it => it.sale.due) }
 
 pub fn Till.expected(self) -> Int { @float + @takings() }

@@ -1,0 +1,58 @@
+import test_tabs { css, open_tab }
+import ./rules/samples { sale_of }
+import ./trainee { amounts, cash_due, move_on, open_with, serve }
+
+with test_tabs
+
+// 45c + 90c + $1.80 + $8 + $4 in coins, and $25 + $50 + $60 + $50 in notes.
+const first_float = 20015
+
+test "the closing discrepancy is the net of her mistakes" {
+  tab = open_with(sale_of([1721], [2000], extra: [20]))
+  var dockets = 0, takings = 0
+  for too_much in [-20, 0, 100, 0, 0, 5, 0, 0] {
+    dockets += amounts(tab, ".docket .total dd")[0]
+    takings += cash_due(tab)
+    expect serve(tab, too_much: too_much) == too_much
+    move_on(tab)
+  }
+
+  expected = first_float + takings
+  expect tab.is_visible("The drawer is $0.85 short")
+  expect tab.texts(css(".remark"))
+    == ["3 customers got the wrong change. On balance, the roadhouse paid for it."]
+  expect amounts(tab, ".reckoning dd")
+    == [first_float, dockets, takings - dockets, expected, expected - 85, -85]
+  expect amounts(tab, ".tally b").sum() == expected - 85
+  expect amounts(tab, ".mistake") == [20, 0, -100, 0, 0, -5, 0, 0]
+  expect amounts(tab, ".net b") == [-85]
+  expect tab.texts(css("tbody :is(th, td)"))[..7]
+    == ["Dazza", "$17.20", "$20.20", "$3.00", "$2.80", "Extra coins", "+$0.20"]
+}
+
+test "mistakes that cancel out aren't passed off as a perfect shift" {
+  tab = open_tab("/")
+  for too_much in [-100, 100, 0, 0, 0, 0, 0, 0] {
+    expect serve(tab, too_much: too_much) == too_much
+    move_on(tab)
+  }
+
+  expect tab.is_visible("The drawer is balanced")
+  expect tab.is_visible(
+    "2 customers got the wrong change, and the mistakes happened to cancel out."
+  )
+}
+
+test "a perfect shift balances, and the next has a fresh float with another shortage" {
+  tab = open_tab("/")
+  for _ in 0..8 {
+    _ = serve(tab)
+    move_on(tab)
+  }
+
+  tab.reload()
+  expect tab.is_visible("Every customer got the right change. Who needs a register?")
+  tab.click("Start shift 2")
+  expect tab.texts(css(".coins .stock"))
+    == ["9 left", "none left", "9 left", "5 left", "8 left", "8 left"]
+}
