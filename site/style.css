@@ -35,8 +35,6 @@ button { touch-action: manipulation; }
   color: var(--ink);
 }
 
-.roadhouse > header { grid-column: 1 / -1; }
-
 .paper {
   border-radius: 0.2rem;
   background: var(--cream);

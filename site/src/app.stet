@@ -1,10 +1,12 @@
 import ./session
 import ./views/cash_up { CashUp }
 import ./views/counter { Counter }
+import ./views/noticeboard { Noticeboard }
+import ./views/top_bar { TopBar }
 
 view Page() {
   <div class="roadhouse light">
-    <header><h1>"Counting Back the Change"</h1></header>
+    <TopBar shift={session.shift}/>
     <main>
       if session.shift.stage() == :cashed_up {
         <CashUp shift={session.shift}/>
@@ -12,5 +14,6 @@ view Page() {
         <Counter shift={session.shift}/>
       }
     </main>
+    <Noticeboard shift={session.shift} learner={session.learner} results={session.results}/>
   </div>
 }

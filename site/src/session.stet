@@ -6,6 +6,8 @@ import ./rules/shift { Move }
 live saved = storage.slot("counting-back.drill", Drill())
 
 pub live shift = @saved.value.shift
+pub live learner = @saved.value.learner
+pub live results = @saved.value.results
 
 pub fn make(move: Move) { @saved.change(it => it.shift.make(move)) }
 

@@ -1,8 +1,21 @@
-// What the trainee is told about a sale or a shift once it's over.
+// What the trainee is told about her sales and shifts.
+import ./learner { Plan }
 import ./money { dollar, dollars, spoken, worth }
 import ./sale { Sale }
 import ./slips { Slip }
 import ./till { Served, Till }
+
+// This is none if the drawer was too bare for a sale that suits the plan.
+pub fn why_chosen(plan: Plan, sale: Sale) -> Text? {
+  if not plan.skill.is_tested_by(sale) { return none }
+  skill = plan.skill.title.lower_ascii()
+  match plan.reason {
+    :first_look => "Let’s see how you go with {skill}."
+    :second_try => "You stumbled on {skill}, so here’s another go."
+    :practice => "A bit more practice with {skill}."
+    :stretch => "You’re good with {skill}, so expect harder ones."
+  }
+}
 
 pub fn verdict(served: Served) -> Text {
   if served.is_right() { return "Spot on" }

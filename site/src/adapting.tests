@@ -1,0 +1,59 @@
+import test_tabs { css, open_tab }
+import ./rules/samples { sale_of }
+import ./trainee { amounts, cash_due, lay_down, move_on, open_with, serve }
+
+with test_tabs
+
+test "a new trainee is told what the float lacks" {
+  tab = open_tab("/")
+  expect tab.texts(css(".boss b")) == ["no 50c coins", "hardly any $2 coins"]
+  expect tab.texts(css(".standing")) == ["Not seen yet", "Not seen yet", "Not seen yet"]
+  expect tab.is_visible("Shift 1, customer 1 of 8")
+}
+
+test "a stumble on rounding brings another total to round" {
+  tab = open_with(sale_of([1783], [2000]))
+  _ = serve(tab, too_much: 5)
+  move_on(tab)
+  expect tab.texts(css(".standing")) == ["Shaky", "Getting there", "Not seen yet"]
+  expect tab.is_visible("You stumbled on rounding, so here’s another go.")
+  expect amounts(tab, ".docket .total dd")[0] % 5 != 0
+  expect (tab.count(css(".pips .wrong")), tab.count(css(".pips .right"))) == (1, 0)
+}
+
+test "a stumble at the dollar brings another dollar to cross" {
+  tab = open_with(sale_of([1785], [2000]))
+  _ = serve(tab, too_much: 100)
+  move_on(tab)
+  expect tab.is_visible("You stumbled on crossing a dollar, so here’s another go.")
+  expect cash_due(tab) % 100 != 0
+}
+
+test "a stumble on an extra coin brings another customer with coins" {
+  tab = open_with(sale_of([1720], [2000], extra: [20]))
+  _ = serve(tab, too_much: -20)
+  move_on(tab)
+  expect tab.count(css("#skill-extra .mark-stumble")) == 1
+  expect tab.count(css(".payment .extra .cash")) > 0
+}
+
+test "a call that she takes back is marked as a wobble" {
+  tab = open_with(sale_of([1798], [2000]))
+  tab.click("$17.95")
+  tab.click("Start again")
+  lay_down(tab, "$2")
+  tab.click("Hand it over")
+  expect tab.count(css("#skill-rounding .mark-wobble")) == 1
+}
+
+test "a finished shift is remembered" {
+  tab = open_tab("/")
+  for too_much in [-100, 0, 0, 0, 0, 0, 0, 0] {
+    _ = serve(tab, too_much: too_much)
+    move_on(tab)
+  }
+
+  tab.click("Start shift 2")
+  expect tab.texts(css(".earlier li")) == ["7 of 8 right, $1.00 over"]
+  expect tab.is_visible("Shift 2, customer 1 of 8")
+}

@@ -1,0 +1,37 @@
+header {
+  display: flex;
+  flex-wrap: wrap;
+  grid-column: 1 / -1;
+  align-items: center;
+  justify-content: space-between;
+  gap: 0.2rem 1.5rem;
+  color: var(--cream);
+}
+
+h1 { margin: 0; color: inherit; font-size: 1.45rem; line-height: 1.15; }
+
+hgroup { display: block; }
+
+hgroup p {
+  margin: 0;
+  color: var(--wattle);
+  font-size: 0.68rem;
+  font-weight: 700;
+  letter-spacing: 0.18em;
+  text-transform: uppercase;
+}
+
+.progress p { margin: 0 0 0.2rem; font-size: 0.8rem; }
+.pips { display: flex; gap: 0.2rem; }
+.pips span { flex: 1; height: 0.4rem; border-radius: 1rem; background: rgb(255 255 255 / 0.2); }
+.pips .current { background: var(--cream); }
+.pips .right { background: #6fd39c; }
+.pips .wrong { background: #e8613a; }
+
+@media (max-width: 760px) {
+  header { column-gap: 0.3rem; padding-inline: 0.3rem; }
+  hgroup { flex-basis: 100%; }
+  hgroup p { display: none; }
+  h1 { font-size: 1.05rem; }
+  .progress p { font-size: 0.7rem; }
+}

@@ -1,0 +1,28 @@
+// The roadhouse's sign, and how far through the shift she is.
+import ../rules/shift { Shift, customers_a_shift }
+
+pub view TopBar(shift: Shift) {
+  <header>
+    <hgroup>
+      <p>"Brolga Bore Roadhouse"</p>
+      <h1>"Counting Back the Change"</h1>
+    </hgroup>
+    <Progress shift={shift}/>
+  </header>
+}
+
+view Progress(shift: Shift) {
+  <div class="progress">
+    <p>"Shift {shift.number}, customer {shift.customer_number()} of {customers_a_shift}"</p>
+    <div class="pips" aria-hidden="true">
+      for index in 0..customers_a_shift {
+        was_right = shift.till.served.get(index)?.is_right()
+        <span
+          class.right={was_right == true}
+          class.wrong={was_right == false}
+          class.current={index + 1 == shift.customer_number()}
+        ></span>
+      }
+    </div>
+  </div>
+}
