@@ -2,6 +2,7 @@ import ./session
 import ./views/cash_up { CashUp }
 import ./views/counter { Counter }
 import ./views/noticeboard { Noticeboard }
+import ./views/scene { Scene }
 import ./views/top_bar { TopBar }
 
 view Page() {
@@ -11,6 +12,7 @@ view Page() {
       if session.shift.stage() == :cashed_up {
         <CashUp shift={session.shift}/>
       } else {
+        <Scene shift={session.shift}/>
         <Counter shift={session.shift}/>
       }
     </main>

@@ -1,6 +1,6 @@
 import test_tabs { css }
 import ./rules/samples { sale_of }
-import ./trainee { figures, lay_down, on_mat, open_with }
+import ./trainee { figures, lay_down, on_mat, open_with, serve }
 
 with test_tabs
 
@@ -60,4 +60,12 @@ test "double clicks neither skip the verdict nor take a coin for the next custom
   tab.double_click("Next customer")
   expect on_mat(tab).is_empty()
   expect tab.texts(css("#stock-twenty_dollars, #stock-two_dollars")) == ["4 left", "1 left"]
+}
+
+test "the customer offers the coins, and reacts to the change" {
+  (too_much, reply) = each((0, "Ta."), (100, "That seems generous."), (-100, "Feels a bit light."))
+  tab = open_with(sale_of([1720], [2000], extra: [200, 20]))
+  expect tab.texts(css(".bubble b")) == ["Hang on, I’ve got the $2.20."]
+  _ = serve(tab, too_much: too_much)
+  expect tab.has_text(css(".bubble p"), reply)
 }
