@@ -41,7 +41,7 @@ fn make_up_sale(customer: Customer, plan: Plan, edit rng: Rng) -> Sale {
   lines = customer.fill_basket(edit rng)
   due = cash_total(lines)
   notes = choose_notes(due, edit rng)
-  extra = if plan.skill == :extra { choose_extra(due, edit rng) } else { [] }
+  extra = if plan.skill == :extra { choose_extra(due, notes, edit rng) } else { [] }
   Sale.paid_with(lines, notes, extra) else panic("the notes cover the total")
 }
 
@@ -56,8 +56,10 @@ fn choose_notes(due: Int, edit rng: Rng) -> List<Piece> {
 }
 
 // A customer offers the part of the total that spoils a round 50c, dollar or five dollars.
-fn choose_extra(due: Int, edit rng: Rng) -> List<Piece> {
-  odd_parts = [50, dollar, 5 * dollar].map(round => due % round).filter(part => 0 < part < due)
+// It has to be less than what their last note was for, or they would have kept that note.
+fn choose_extra(due: Int, notes: [Piece], edit rng: Rng) -> List<Piece> {
+  limit = due - worth(notes[..notes.size - 1])
+  odd_parts = [50, dollar, 5 * dollar].map(round => due % round).filter(part => 0 < part < limit)
   offers = odd_parts.map(fewest_pieces).filter(coins => coins.size <= most_extra_coins)
   rng.choice(offers) else []
 }

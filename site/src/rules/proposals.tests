@@ -31,7 +31,7 @@ test "extra coins always even the change up, and no note is needless" {
   for customer in Customer.all {
     for sale in propose_sales(customer, Plan { skill: :extra, reason: :practice }, [], edit rng) {
       expect not sale.has_extra() or (sale.change % 50 == 0 and sale.count_from() > 0)
-      expect sale.tendered.all(note => worth(sale.tendered) - note.cents < sale.due)
+      expect sale.tendered.all(note => sale.paid() - note.cents < sale.due)
     }
   }
 }
