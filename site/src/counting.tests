@@ -80,3 +80,24 @@ test "a double click answers only one question" {
   tab.double_click("$17.20")
   expect tab.count(css(".choices button")) == 4 and figures(tab).is_empty()
 }
+
+test "in her head, she gets no figures, and the coins still show her slip" {
+  tab = open_with(sale_of([452, 1332], [2000]))
+  tab.click("In my head")
+  tab.reload()
+  lay_down(tab, "20c $2")
+  expect tab.count(css(".choices")) == 0 and figures(tab).is_empty()
+  tab.click("Hand it over")
+  expect tab.has_text(css(".stumble"), "Rounding each line gives $17.80")
+}
+
+test "changing the way of counting keeps what's on the mat" {
+  tab = open_with(sale_of([1785], [2000]))
+  lay_down(tab, "5c")
+  tab.click("In my head")
+  lay_down(tab, "10c")
+  expect figures(tab).is_empty()
+  tab.click("Out loud")
+  expect figures(tab) == ["$17.85", "$17.90", "$18.00"]
+  expect tab.texts(css(".prompt p")) == ["Count up from $17.85 to $20."]
+}

@@ -30,6 +30,9 @@ h2 { margin: 0; color: inherit; font-size: 1.6rem; }
 p { margin: 0; font-size: 1rem; line-height: 1.3; }
 b { color: var(--wattle); }
 
+.pile { display: flex; align-items: center; }
+.hint { flex: 1; padding-inline: 0.5rem; color: #b9d6c6; font-size: 0.9rem; font-style: italic; text-align: center; }
+
 .choices { display: flex; gap: 0.3rem; }
 
 .choices button {
@@ -48,7 +51,8 @@ button:focus-visible { outline: 3px solid white; }
 footer { display: flex; justify-content: space-between; gap: 0.5rem; }
 
 footer button:not(.go) {
-  border-color: rgb(255 255 255 / 0.35);
+  border: 1px solid rgb(255 255 255 / 0.35);
+  box-shadow: none;
   background: none;
   color: var(--cream);
 }

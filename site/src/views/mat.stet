@@ -5,26 +5,24 @@ import ../rules/money { Piece, dollars, spoken, worth }
 import ../rules/sale { Sale }
 import ../rules/till { Served }
 import ../session
+import ../settings
 import ./track { Track }
 
 pub view Mat(sale: Sale, calls: Calls, pile: [Piece]) {
-  start = calls.count_from(sale)
+  question = if settings.counts_aloud { calls.next_question(sale) } else { none }
+  start = if settings.counts_aloud { calls.count_from(sale) } else { none }
 
   <section class="mat" aria-label="Counting mat">
     <div class="prompt" tabindex="-1" autofocus>
-      if calls.next_question(sale) is some(question) {
-        <Ask question={question} sale={sale}/>
+      if question is some(asked) {
+        <Ask question={asked} sale={sale}/>
       } else if start is some(cents) {
-        <p>
-          "Count up from "
-          <b>{dollars(cents)}</b>
-          " to "
-          <b>{spoken(sale.count_to())}</b>
-          ", out of the drawer."
-        </p>
+        <p>"Count up from " <b>{dollars(cents)}</b> " to " <b>{spoken(sale.count_to())}</b> "."</p>
+      } else {
+        <p>"Count up to the payment, and keep the figures in your head."</p>
       }
     </div>
-    <div aria-live="polite">
+    <div class="pile" aria-live="polite">
       <Track
         start={start}
         pile={pile}
@@ -32,10 +30,15 @@ pub view Mat(sale: Sale, calls: Calls, pile: [Piece]) {
         can_put_back
         on.put_back={session.make(:put_back(value))}
       />
+      if pile.is_empty() {
+        <p class="hint">
+          if question is none { "Take" } else { "Pick a figure, then take" }
+          " the change from the drawer, small coins first."
+        </p>
+      }
     </div>
     <footer>
       <button
-        class="again"
         disabled={pile.is_empty() and calls == Calls {}}
         on.click={session.make(:start_again)}
       >

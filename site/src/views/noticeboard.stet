@@ -7,6 +7,7 @@ import ../rules/learner { Learner, marks_kept }
 import ../rules/money { Piece }
 import ../rules/shift { Shift, customers_a_shift }
 import ../rules/skills { Mark, Skill }
+import ../settings
 
 pub view Noticeboard(shift: Shift, learner: Learner, results: [ShiftResult]) {
   <aside>
@@ -22,7 +23,11 @@ pub view Noticeboard(shift: Shift, learner: Learner, results: [ShiftResult]) {
 
 fn outlook(shift: Shift, learner: Learner) -> Text? {
   if shift.stage() != :cashed_up { return why_chosen(shift.visit.plan, try shift.till.sale) }
-  skill = learner.weakest() else return "All three are solid. Keep it up."
+  skill = learner.weakest() else {
+    next_step = if settings.counts_aloud { "Now try it in your head." } else { "Keep it up." }
+    return "All three are solid. {next_step}"
+  }
+
   "Next shift, keep an eye on {skill.title.lower_ascii()}."
 }
 

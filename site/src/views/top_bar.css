@@ -28,10 +28,20 @@ hgroup p {
 .pips .right { background: #6fd39c; }
 .pips .wrong { background: #e8613a; }
 
+.tools { display: flex; align-items: center; gap: 0.2rem; }
+.ways { display: flex; padding: 0.15rem; border-radius: 2rem; background: rgb(0 0 0 / 0.35); }
+
+button { border: 0; border-radius: 2rem; background: none; box-shadow: none; color: inherit; }
+button:hover { background: rgb(255 255 255 / 0.15); }
+button:focus-visible { outline: 3px solid var(--wattle); }
+button[aria-pressed="true"] { background: var(--cream); color: var(--ink); }
+
 @media (max-width: 760px) {
   header { column-gap: 0.3rem; padding-inline: 0.3rem; }
   hgroup { flex-basis: 100%; }
   hgroup p { display: none; }
   h1 { font-size: 1.05rem; }
   .progress p { font-size: 0.7rem; }
+  .tools { gap: 0; }
+  .ways button { min-height: 1.8rem; padding: 0 0.5rem; font-size: 0.72rem; }
 }

@@ -1,5 +1,6 @@
 // The roadhouse's sign, and how far through the shift she is.
 import ../rules/shift { Shift, customers_a_shift }
+import ../settings
 
 pub view TopBar(shift: Shift) {
   <header>
@@ -8,7 +9,21 @@ pub view TopBar(shift: Shift) {
       <h1>"Counting Back the Change"</h1>
     </hgroup>
     <Progress shift={shift}/>
+    <div class="tools">
+      <WayOfCounting/>
+    </div>
   </header>
+}
+
+view WayOfCounting() {
+  <div class="ways" role="group" aria-label="Way of counting">
+    <button aria-pressed={settings.counts_aloud} on.click={settings.set_counts_aloud(true)}>
+      "Out loud"
+    </button>
+    <button aria-pressed={not settings.counts_aloud} on.click={settings.set_counts_aloud(false)}>
+      "In my head"
+    </button>
+  </div>
 }
 
 view Progress(shift: Shift) {
