@@ -1,13 +1,18 @@
+import widgets/dialog
+import ./keys
 import ./session
 import ./views/cash_up { CashUp }
 import ./views/counter { Counter }
+import ./views/help { Help }
 import ./views/noticeboard { Noticeboard }
 import ./views/scene { Scene }
 import ./views/top_bar { TopBar }
 
 view Page() {
-  <div class="roadhouse light">
-    <TopBar shift={session.shift}/>
+  var shows_help = false
+
+  <div class="roadhouse light" on.keydown={keys.press(event)}>
+    <TopBar shift={session.shift} on.help={@shows_help = true}/>
     <main>
       if session.shift.stage() == :cashed_up {
         <CashUp shift={session.shift}/>
@@ -17,5 +22,7 @@ view Page() {
       }
     </main>
     <Noticeboard shift={session.shift} learner={session.learner} results={session.results}/>
+    if @shows_help { <Help on.close={@shows_help = false}/> }
+    <dialog.ConfirmDialog/>
   </div>
 }

@@ -23,4 +23,6 @@ pub fn start_next_shift() {
   @saved.change(it => it.start_next_shift(seed))
 }
 
+pub fn start_over() { @saved.set(Drill()) }
+
 fn fresh_seed() -> Int { Random.below(1_000_000_000) }

@@ -1,8 +1,9 @@
-// The roadhouse's sign, and how far through the shift she is.
+// The roadhouse's sign, how far through the shift she is, and her settings.
+import icons { Icon }
 import ../rules/shift { Shift, customers_a_shift }
 import ../settings
 
-pub view TopBar(shift: Shift) {
+pub view TopBar(shift: Shift, on.help) {
   <header>
     <hgroup>
       <p>"Brolga Bore Roadhouse"</p>
@@ -11,6 +12,14 @@ pub view TopBar(shift: Shift) {
     <Progress shift={shift}/>
     <div class="tools">
       <WayOfCounting/>
+      <button
+        class="icon"
+        aria-label="How to count back"
+        title="How to count back"
+        on.click={on.help()}
+      >
+        <Icon name={icons.circle_question_mark}/>
+      </button>
     </div>
   </header>
 }

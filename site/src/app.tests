@@ -1,0 +1,44 @@
+import test_tabs { css, open_tab }
+import ./rules/samples { sale_of }
+import ./trainee { move_on, on_mat, open_with, serve }
+
+with test_tabs
+
+test "a sale can be made from the keyboard" {
+  tab = open_with(sale_of([1285], [2000]))
+  for key in "backspace 1 2 5 backspace 6 q".words() { tab.press(key) }
+  expect on_mat(tab) == ["5c", "10c", "$2", "$5"]
+  for key in "h h 1".words() { tab.press(key) }
+  expect tab.is_visible("Spot on")
+  tab.press("enter")
+  expect tab.is_visible("Shift 1, customer 2 of 8") and on_mat(tab).is_empty()
+}
+
+test "the lesson's counts add up, and keys don't reach the drawer behind it" {
+  tab = open_tab("/")
+  tab.click("How to count back")
+  expect tab.texts(css(".help .figure")).join(" ")
+    == "$12.85 $12.90 $13.00 $15.00 $20.00 $14.00 $15.00 $20.00"
+  tab.press("1")
+  tab.click("Back to the till")
+  expect on_mat(tab).is_empty()
+}
+
+test "a new trainee starts afresh, but only once that's confirmed" {
+  tab = open_tab("/")
+  _ = serve(tab)
+  move_on(tab)
+  tab.click("How to count back")
+  tab.click("New trainee…")
+  tab.click("Cancel")
+  expect tab.count(css(".mark-clean")) == 2
+  tab.click("New trainee…")
+  tab.click("Clear it all")
+  expect tab.is_visible("Shift 1, customer 1 of 8") and tab.count(css(".mark-clean")) == 0
+}
+
+test "clicking at random breaks nothing" {
+  set_time_limit(120s)
+  tab = open_tab("/")
+  expect tab.run_random_steps(300) succeeds
+}
