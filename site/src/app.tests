@@ -1,4 +1,4 @@
-import test_tabs { css, open_tab }
+import test_tabs { browser_only, css, open_tab, role }
 import ./rules/samples { sale_of }
 import ./trainee { move_on, on_mat, open_with, serve }
 
@@ -35,6 +35,16 @@ test "a new trainee starts afresh, but only once that's confirmed" {
   tab.click("New trainee…")
   tab.click("Clear it all")
   expect tab.is_visible("Shift 1, customer 1 of 8") and tab.count(css(".mark-clean")) == 0
+}
+
+test "sound stays on after a reload, and a sale works with it" {
+  browser_only()
+  tab = open_tab("/")
+  tab.click("Sound")
+  tab.reload()
+  expect tab.attribute("Sound", "aria-pressed") == "true"
+  _ = serve(tab)
+  expect tab.is_visible("Spot on") and tab.count(role(:alert)) == 0
 }
 
 test "clicking at random breaks nothing" {

@@ -2,6 +2,7 @@
 import storage
 import ./rules/drill { Drill }
 import ./rules/shift { Move }
+import ./sounds
 
 live saved = storage.slot("counting-back.drill", Drill())
 
@@ -9,9 +10,17 @@ pub live shift = @saved.value.shift
 pub live learner = @saved.value.learner
 pub live results = @saved.value.results
 
-pub fn make(move: Move) { @saved.change(it => it.shift.make(move)) }
+pub fn make(move: Move) {
+  pieces_before = @shift.till.mat.size
+  @saved.change(it => it.shift.make(move))
+  if move is :pick_up(piece) and @shift.till.mat.size > pieces_before { sounds.lay_down(piece) }
+}
 
-pub fn hand_over() { @saved.change(it => it.hand_over()) }
+pub fn hand_over() {
+  if @shift.stage() != :counting { return }
+  @saved.change(it => it.hand_over())
+  if @shift.till.just_served() is some(served) { sounds.verdict(served.is_right()) }
+}
 
 pub fn move_on() {
   seed = fresh_seed()

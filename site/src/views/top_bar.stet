@@ -14,6 +14,15 @@ pub view TopBar(shift: Shift, on.help) {
       <WayOfCounting/>
       <button
         class="icon"
+        aria-label="Sound"
+        title="Sound"
+        aria-pressed={settings.has_sound}
+        on.click={settings.set_sound(not settings.has_sound)}
+      >
+        <Icon name={if settings.has_sound { icons.volume_2 } else { icons.volume_x }}/>
+      </button>
+      <button
+        class="icon"
         aria-label="How to count back"
         title="How to count back"
         on.click={on.help()}
