@@ -20,6 +20,8 @@ body {
   font-variant-numeric: tabular-nums lining-nums;
 }
 
+h2 { font-family: var(--font-heading); }
+
 /* Two quick taps take two coins, and don't zoom. */
 button { touch-action: manipulation; }
 

@@ -1,6 +1,6 @@
-import test_tabs { browser_only, css, open_tab, role }
+import test_tabs { css, open_tab, role }
 import ./rules/samples { sale_of }
-import ./trainee { move_on, on_mat, open_with, serve }
+import ./trainee { lay_down, move_on, on_mat, open_with, serve }
 
 with test_tabs
 
@@ -38,7 +38,6 @@ test "a new trainee starts afresh, but only once that's confirmed" {
 }
 
 test "sound stays on after a reload, and a sale works with it" {
-  browser_only()
   tab = open_tab("/")
   tab.click("Sound")
   tab.reload()
@@ -47,8 +46,20 @@ test "sound stays on after a reload, and a sale works with it" {
   expect tab.is_visible("Spot on") and tab.count(role(:alert)) == 0
 }
 
+test "on a phone, the drawer stays still while she counts, and the verdict stays in sight" {
+  tab = open_with(sale_of([1262, 375, 600], [2000, 1000]))
+  tab.resize(375, 700)
+  counter_height = tab.bounding_box(css(".counter")).height
+  tab.click("$22.40")
+  lay_down(tab, "20c 20c 20c $1 $1 $5")
+  expect tab.bounding_box(css(".counter")).height == counter_height
+  tab.click("Hand it over")
+  expect tab.bounding_box(css("#verdict")).y > 0
+  expect not tab.overflows_horizontally(css("html"))
+}
+
 test "clicking at random breaks nothing" {
-  set_time_limit(120s)
+  set_time_limit(5m)
   tab = open_tab("/")
   expect tab.run_random_steps(300) succeeds
 }

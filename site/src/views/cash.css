@@ -75,6 +75,8 @@
   box-shadow: inset 0 0 0 0.06em rgb(255 255 255 / 0.45);
 }
 
+.cash-hundred_dollars .face { padding-left: 0.15em; letter-spacing: -0.1em; }
+
 .cash-five_dollars { --dye: #c569b2; }
 .cash-ten_dollars { --dye: #3595d2; }
 .cash-twenty_dollars { --dye: #e8573a; }

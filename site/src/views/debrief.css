@@ -3,7 +3,7 @@
   flex-wrap: wrap;
   gap: 0.8rem 1.5rem;
   margin-inline: 1rem;
-  padding: 1.1rem 1.2rem 1rem;
+  padding: 1.1rem 1.2rem 0.3rem;
   border-radius: 0 0 0.6rem 0.6rem;
 }
 
@@ -25,13 +25,18 @@ p { margin: 0; font-size: 0.95rem; }
 .wobble { --tone: #8a6200; }
 .clean { --tone: var(--gum); }
 
+/* The button takes the focus. Off the screen, it would scroll the verdict out of sight. */
 footer {
+  position: sticky;
+  bottom: 0;
+  z-index: 2;
   display: flex;
   flex: 1 1 100%;
   align-items: center;
   justify-content: space-between;
   gap: 1rem;
-  padding-top: 0.7rem;
+  padding-block: 0.7rem;
+  background: var(--cream);
   border-top: 1px dashed #cdb994;
 }
 
@@ -39,6 +44,6 @@ footer button { flex: none; }
 .working { color: var(--faded); }
 
 @media (max-width: 760px) {
-  .debrief { margin-inline: 0; padding: 0.8rem; }
+  .debrief { margin-inline: 0; padding: 0.8rem 0.8rem 0.2rem; }
   p { font-size: 0.85rem; }
 }

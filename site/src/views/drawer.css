@@ -77,8 +77,9 @@
 @media (max-width: 760px) {
   .drawer { gap: 0.3rem; margin-inline: 0; padding: 0.5rem 0.35rem 0.35rem; }
   .notes, .coins { gap: 0.25rem; }
-  .heap { height: 4.6em; font-size: 0.78rem; }
+  .heap { height: 5.2em; font-size: 0.72rem; }
   .notes .heap { height: 3.7em; font-size: 0.75rem; }
+  .bare { font-size: 1rem; }
   .stock { font-size: 0.68rem; }
   .coins .slot { border-radius: 0.4rem 0.4rem 0.8rem 0.8rem; }
 }

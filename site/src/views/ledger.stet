@@ -39,7 +39,7 @@ pub view Ledger(shift: Shift) {
   live table = data_table.table(entries(shift), entry => entry.customer, @columns)
 
   <section class="ledger">
-    <data_table.Table table={@table} label="Sales">
+    <data_table.Table table={@table} label="Sales" cards={false}>
       view cell(entry, field) {
         match field {
           "due" => "{dollars(entry.due)}"

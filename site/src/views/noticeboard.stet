@@ -28,7 +28,7 @@ fn outlook(shift: Shift, learner: Learner) -> Text? {
     return "All three are solid. {next_step}"
   }
 
-  "Next shift, keep an eye on {skill.title.lower_ascii()}."
+  "Next shift, expect more practice with {skill.title.lower_ascii()}."
 }
 
 fn plural(piece: Piece) -> Text {
