@@ -10,11 +10,18 @@ pub fn is_within(pile: [Piece], drawer: [Piece]) -> Bool {
 pub fn find_change(amount: Int, drawer: [Piece]) -> List<Piece>? {
   claim if result is some(pile) { worth(pile) == amount and is_within(pile, drawer) }
 
-  search(amount, drawer, Piece.all.size)
+  var dead_ends = Set<(Int, Int)>()
+  search(amount, drawer, Piece.all.size, edit dead_ends)
 }
 
-// This uses only the smallest `kinds` kinds of piece.
-fn search(amount: Int, drawer: [Piece], kinds: Int) -> List<Piece>? {
+// This uses only the smallest `kinds` kinds of piece. Without `dead_ends`, a drawer that's out of
+// 5c coins would have every mix of its other pieces tried.
+fn search(
+  amount: Int,
+  drawer: [Piece],
+  kinds: Int,
+  edit dead_ends: Set<(Int, Int)>,
+) -> List<Piece>? {
   require 0 <= kinds <= Piece.all.size
   claim if result is some(pile) {
     worth(pile) == amount and every kind: Piece {
@@ -24,12 +31,14 @@ fn search(amount: Int, drawer: [Piece], kinds: Int) -> List<Piece>? {
 
   if amount == 0 { return List<Piece>() }
   if kinds == 0 or amount > worth(drawer.filter(piece => Int(piece) < kinds)) { return none }
+  if dead_ends.has((amount, kinds)) { return none }
   largest = Piece.all[kinds - 1]
   most = min(how_many(drawer, largest), amount / largest.cents)
   for used in reverse 0..=most {
-    rest = search(amount - used * largest.cents, drawer, kinds - 1) else continue
+    rest = search(amount - used * largest.cents, drawer, kinds - 1, edit dead_ends) else continue
     return rest + List.filled(used, largest)
   }
 
+  dead_ends.add((amount, kinds))
   none
 }

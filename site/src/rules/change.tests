@@ -10,3 +10,8 @@ test "change is found whenever some of the drawer makes it" (choices: List<(Piec
   amount = choices.sum(((piece, is_used)) => if is_used { piece.cents } else { 0 })
   expect find_change(amount, drawer) is not none
 }
+
+test "a hopeless search of a full drawer ends quickly" {
+  without_five_cents = Piece.all[1..].flat_map(piece => List.filled(100, piece))
+  expect find_change(9995, without_five_cents) is none
+}
