@@ -26,6 +26,10 @@ pub fn cash_total(lines: [Line]) -> Int { round_to_five(lines.sum(line => line.p
 
 // This is none if what's tendered doesn't cover the cash total.
 pub fn Sale.paid_with(lines: [Line], tendered: [Piece], extra: [Piece]) -> Sale? {
+  claim if result is some(sale) {
+    sale.lines == lines and sale.tendered == tendered and sale.extra == extra
+  }
+
   due = cash_total(lines)
   if worth(tendered) < due { return none }
   Sale { lines, due, tendered, extra, change: worth(tendered) + worth(extra) - due }

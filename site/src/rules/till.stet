@@ -46,7 +46,7 @@ pub fn Till.new(float: [Piece]) -> Till { Till { float: worth(float), drawer: fl
 // buys `last_resort` with the exact money.
 pub fn Till.open_sale(edit self, wanted: [Sale], last_resort: [Line]) {
   require @sale is none
-  claim @sale is not none
+  claim @sale is some(opened) and (wanted.has(opened) or opened.change == 0)
   claim @drawer == old @drawer and @served == old @served
 
   for sale in wanted {
@@ -101,6 +101,7 @@ pub fn Till.hand_over(edit self) -> Served {
   require @sale is not none
   claim result.sale == old @sale and result.given == old @mat
   claim @served == old @served + [result] and @sale is none
+  claim @drawer == old @drawer + result.sale.tendered + result.sale.extra
 
   sale = @sale.take() else panic("a sale is open")
   served = Served { sale, given: replace(edit @mat, []), example: replace(edit @example, []) }
