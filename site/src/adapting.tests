@@ -9,6 +9,7 @@ test "a new trainee is told what the float lacks" {
   expect tab.texts(css(".boss b")) == ["no 50c coins", "hardly any $2 coins"]
   expect tab.texts(css(".standing")) == ["Not seen yet", "Not seen yet", "Not seen yet"]
   expect tab.is_visible("Shift 1, customer 1 of 8")
+  expect tab.is_visible("Let’s see how you go with rounding.")
 }
 
 test "a stumble on rounding brings another total to round" {
@@ -56,4 +57,8 @@ test "a finished shift is remembered" {
   tab.click("Start shift 2")
   expect tab.texts(css(".earlier li")) == ["7 of 8 right, $1.00 over"]
   expect tab.is_visible("Shift 2, customer 1 of 8")
+  expect tab.texts(css(".boss b")) == ["no 10c coins", "hardly any $5 notes"]
+
+  // What the page has learned carries over, so no skill is met for the first time.
+  expect not tab.texts(css(".outlook"))[0].starts_with("Let’s see")
 }

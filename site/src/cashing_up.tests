@@ -24,6 +24,8 @@ test "the closing discrepancy is the net of her mistakes" {
   expect amounts(tab, ".reckoning dd")
     == [first_float, dockets, takings - dockets, expected, expected - 85, -85]
   expect amounts(tab, ".tally b").sum() == expected - 85
+  (values, subtotals) = (amounts(tab, ".tally .cash"), amounts(tab, ".tally b"))
+  expect tab.texts(css(".tally .times")) == List.filled_by(11, i => "× {subtotals[i] / values[i]}")
   expect amounts(tab, ".mistake") == [20, 0, -100, 0, 0, -5, 0, 0]
   expect amounts(tab, ".net b") == [-85]
   expect tab.texts(css("tbody :is(th, td)"))[..7]

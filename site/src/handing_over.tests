@@ -33,6 +33,7 @@ test "an ignored coin is noticed, and the example does without the 50c that the 
   expect tab.is_visible("20c too little") and tab.texts(css(".stumble b")) == ["Extra coins"]
   expect tab.texts(css(".example .cash")) == ["10c", "20c", "20c", "$2"]
   expect figures(tab) == ["$17.50", "$17.60", "$17.80", "$19.80"]
+  expect tab.is_visible("It should have ended on $20.")
   expect tab.texts(css(".working")) == ["$20.20 paid − $17.70 in cash = $2.50 change"]
 }
 
