@@ -26,6 +26,7 @@ pub fn cash_total(lines: [Line]) -> Int { round_to_five(lines.sum(line => line.p
 
 // This is none if what's tendered doesn't cover the cash total.
 pub fn Sale.paid_with(lines: [Line], tendered: [Piece], extra: [Piece]) -> Sale? {
+  claim (result is none) == (worth(tendered) < cash_total(lines))
   claim if result is some(sale) {
     sale.lines == lines and sale.tendered == tendered and sale.extra == extra
   }
@@ -36,7 +37,7 @@ pub fn Sale.paid_with(lines: [Line], tendered: [Piece], extra: [Piece]) -> Sale?
 }
 
 pub fn Sale.paid_exactly(lines: [Line]) -> Sale {
-  claim result.change == 0
+  claim result.lines == lines and result.extra.is_empty() and result.change == 0
 
   due = cash_total(lines)
   Sale { lines, due, tendered: fewest_pieces(due), extra: [], change: 0 }

@@ -37,10 +37,17 @@ pub type Till {
     }
   }
   claim if @sale is none { @mat.is_empty() }
+  // No mistake can be hidden by changing the float, or the record of an earlier sale.
+  claim every method { @float == old @float and (old @served).is_prefix_of(@served) }
 
 pub Till is Json
 
-pub fn Till.new(float: [Piece]) -> Till { Till { float: worth(float), drawer: float } }
+pub fn Till.new(float: [Piece]) -> Till {
+  claim result.drawer == float and result.float == worth(float)
+  claim result.sale is none and result.served.is_empty()
+
+  Till { float: worth(float), drawer: float }
+}
 
 // Opens the first of the wanted sales that the drawer can change. If there's none, the customer
 // buys `last_resort` with the exact money.
