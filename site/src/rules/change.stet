@@ -2,13 +2,21 @@
 import ./money { Piece, how_many, worth }
 
 pub fn is_within(pile: [Piece], drawer: [Piece]) -> Bool {
+  claim result == every kind: Piece { how_many(pile, kind) <= how_many(drawer, kind) }
+
   Piece.all.all(kind => how_many(pile, kind) <= how_many(drawer, kind))
+}
+
+// Some of the drawer's pieces add up to the amount.
+pub spec fn can_make(amount: Int, drawer: [Piece]) -> Bool {
+  any pile: List<Piece> { is_within(pile, drawer) and worth(pile) == amount }
 }
 
 // Returns pieces of the drawer that make the amount, smallest first, as they're counted back.
 // It prefers large pieces, but backs out of a dead end, as when 60c has to be three 20c coins.
 pub fn find_change(amount: Int, drawer: [Piece]) -> List<Piece>? {
   claim if result is some(pile) { worth(pile) == amount and is_within(pile, drawer) }
+  claim (result is not none) == can_make(amount, drawer)
 
   var dead_ends = Set<(Int, Int)>()
   search(amount, drawer, Piece.all.size, edit dead_ends)
@@ -23,10 +31,21 @@ fn search(
   edit dead_ends: Set<(Int, Int)>,
 ) -> List<Piece>? {
   require 0 <= kinds <= Piece.all.size
+  proved require are_dead_ends(dead_ends, drawer)
+  claim are_dead_ends(dead_ends, drawer)
+  claim if result is none { is_dead_end(amount, drawer, kinds) }
   claim if result is some(pile) {
     worth(pile) == amount and every kind: Piece {
       how_many(pile, kind) <= if Int(kind) < kinds { how_many(drawer, kind) } else { 0 }
     }
+  }
+
+  prove every pile: List<Piece> {
+    if is_within(pile, drawer) {
+      worth_of_smallest(pile, kinds) <= worth_of_smallest(drawer, kinds)
+    }
+  } by {
+    worth_no_more(pile, drawer, kinds)
   }
 
   if amount == 0 { return List<Piece>() }
@@ -35,10 +54,60 @@ fn search(
   largest = Piece.all[kinds - 1]
   most = min(how_many(drawer, largest), amount / largest.cents)
   for used in reverse 0..=most {
+    invariant every tried in used + 1..=most {
+      is_dead_end(amount - tried * largest.cents, drawer, kinds - 1)
+    }
+
+    invariant are_dead_ends(dead_ends, drawer)
+
     rest = search(amount - used * largest.cents, drawer, kinds - 1, edit dead_ends) else continue
     return rest + List.filled(used, largest)
   }
 
+  // However many of the largest piece a pile has, that many was tried.
+  prove every pile: List<Piece> {
+    if is_within(pile, drawer) { worth_of_smallest(pile, kinds) != amount }
+  } by {
+    split_off_largest(pile, kinds)
+    worth_no_more(pile, drawer, kinds - 1)
+    prove if how_many(pile, largest) <= most {
+      is_dead_end(amount - how_many(pile, largest) * largest.cents, drawer, kinds - 1)
+    }
+  }
+
   dead_ends.add((amount, kinds))
   none
+}
+
+spec fn worth_of_smallest(pile: [Piece], kinds: Int) -> Int {
+  pile.sum(piece => if Int(piece) < kinds { piece.cents } else { 0 })
+}
+
+// Nothing from the smallest `kinds` kinds in the drawer adds up to the amount.
+spec fn is_dead_end(amount: Int, drawer: [Piece], kinds: Int) -> Bool {
+  every pile: List<Piece> {
+    if is_within(pile, drawer) { worth_of_smallest(pile, kinds) != amount }
+  }
+}
+
+spec fn are_dead_ends(ends: Set<(Int, Int)>, drawer: [Piece]) -> Bool {
+  every end in ends { is_dead_end(end.0, drawer, end.1) }
+}
+
+proof fn split_off_largest(pile: [Piece], kinds: Int) {
+  require 1 <= kinds <= Piece.all.size
+  claim worth_of_smallest(pile, kinds)
+    == worth_of_smallest(pile, kinds - 1)
+      + how_many(pile, Piece.all[kinds - 1]) * Piece.all[kinds - 1].cents
+}
+
+proof fn worth_no_more(pile: [Piece], drawer: [Piece], kinds: Int) {
+  require 0 <= kinds <= Piece.all.size and is_within(pile, drawer)
+  claim 0 <= worth_of_smallest(pile, kinds) <= worth_of_smallest(drawer, kinds)
+
+  if kinds > 0 {
+    worth_no_more(pile, drawer, kinds - 1)
+    split_off_largest(pile, kinds)
+    split_off_largest(drawer, kinds)
+  }
 }
