@@ -1,6 +1,6 @@
 // The till through one shift. Money moves only here, so the claims on Till hold for the whole page.
 import json { Json }
-import ./change { find_change }
+import ./change { can_make, find_change }
 import ./money { Piece, how_many, worth }
 import ./sale { Line, Sale }
 
@@ -54,7 +54,12 @@ pub fn Till.new(float: [Piece]) -> Till {
 pub fn Till.open_sale(edit self, wanted: [Sale], last_resort: [Line]) {
   require @sale is none
   claim @sale is some(opened) and (wanted.has(opened) or opened.change == 0)
-  claim @drawer == old @drawer and @served == old @served
+  claim @sale is some(opened) and match wanted.first_where(it => can_make(it.change, @drawer)) {
+    some(first) => opened == first
+    none => opened.lines == last_resort and opened.change == 0
+  }
+
+  claim @drawer == old @drawer and @served == old @served and @mat.is_empty()
 
   for sale in wanted {
     example = find_change(sale.change, @drawer) else continue
@@ -109,6 +114,11 @@ pub fn Till.hand_over(edit self) -> Served {
   claim result.sale == old @sale and result.given == old @mat
   claim @served == old @served + [result] and @sale is none
   claim @drawer == old @drawer + result.sale.tendered + result.sale.extra
+
+  // The example makes the change from the pieces that she had, without using the payment.
+  claim worth(result.example) == result.sale.change and every kind: Piece {
+    how_many(result.example, kind) <= how_many(old @drawer, kind) + how_many(old @mat, kind)
+  }
 
   sale = @sale.take() else panic("a sale is open")
   served = Served { sale, given: replace(edit @mat, []), example: replace(edit @example, []) }

@@ -26,6 +26,16 @@ test "a sale that the drawer can't change is passed over" {
   expect till.sale?.change == 70
 }
 
+test "the payment can't be used to change its own sale" {
+  till = till_with([20, 10], [sale_of([470], [500], extra: [20])])
+  expect till.sale?.lines == lines([333])
+}
+
+test "the example can use what she gave away, but not the coin that she was paid" {
+  var till = till_with([20, 10, 10, 10], [sale_of([470], [500], extra: [20])])
+  expect give(edit till, [20, 10]).example == pieces([10, 10, 10, 20])
+}
+
 test "an empty drawer gets a customer with the exact money" {
   till = till_with([], [sale_of([470], [500])])
   expect till.sale?.tendered == pieces([200, 100, 20, 10, 5])
