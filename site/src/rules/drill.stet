@@ -1,8 +1,12 @@
 // Everything that's kept from one visit to the page to the next.
 import json { Json }
 import random
+import ./advice { verdict }
+import ./change { is_within }
 import ./learner { Learner }
-import ./shift { Shift }
+import ./money { Piece, how_many, worth }
+import ./shift { Shift, moved_on }
+import ./till { handed_over, only_moved_pieces }
 
 // Everyone meets the same first customer, so nothing needs saving until she has done something.
 const first_seed = 9
@@ -21,9 +25,41 @@ pub fn Drill.new() -> Drill {
   Drill { shift: Shift(1, Learner {}, edit rng) }
 }
 
-pub fn Drill.hand_over(edit self) { @shift.hand_over(edit @learner) }
+pub fn Drill.hand_over(edit self) {
+  claim if old @shift.stage() == :counting {
+    handed_over(old @shift.till, @shift.till) and @shift.stage() == :reviewing
+  } else {
+    identical(self, old self)
+  }
+
+  @shift.hand_over(edit @learner)
+}
+
+// Nothing calls this. It makes the calls that the page does, to prove that whatever she has done so
+// far, she can hand over any pile from the drawer, and is told "Spot on" just if it's the change.
+pub fn any_combination_is_judged_fairly(take drill: Drill, pile: [Piece]) -> Bool {
+  claim result
+
+  sale = copy drill.shift.till.sale else return true
+  drill.shift.make(:start_again)
+  if not is_within(pile, drill.shift.till.drawer) { return true }
+  spec at_first = drill.shift.till
+  for laid, piece in pile {
+    invariant drill.shift.till.mat == pile[..laid] and only_moved_pieces(at_first, drill.shift.till)
+
+    prove how_many(pile[..laid], piece) < how_many(pile, piece)
+    prove how_many(drill.shift.till.drawer, piece) > 0
+    drill.shift.make(:pick_up(piece))
+  }
+
+  drill.hand_over()
+  served = drill.shift.till.just_served() else return false
+  served.given == pile and (verdict(served) == "Spot on") == (worth(pile) == sale.change)
+}
 
 pub fn Drill.move_on(edit self, seed: Int) {
+  claim moved_on(old @shift, @shift) and identical(@learner, old @learner)
+
   var rng = random.new(seed)
   @shift.move_on(@learner, edit rng)
 }

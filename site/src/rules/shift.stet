@@ -9,7 +9,7 @@ import ./money { Piece }
 import ./proposals { propose_sales }
 import ./skills { Skill }
 import ./slips { Reading, read_count }
-import ./till { Till }
+import ./till { Till, handed_over, only_moved_pieces }
 
 pub const customers_a_shift = 8
 
@@ -44,6 +44,10 @@ pub type Shift {
 pub Shift is Json
 
 pub fn Shift.new(number: Int, learner: Learner, edit rng: Rng) -> Shift {
+  claim result.number == number and result.stage() == :counting
+  claim result.till.drawer == float_for(number).pieces() and result.till.served.is_empty()
+  claim result.till.mat.is_empty() and result.visit.calls == Calls {}
+
   var till = Till(float_for(number).pieces())
   visit = welcome(edit till, [], learner, edit rng)
   Shift { number, till, visit }
@@ -60,6 +64,9 @@ fn welcome(edit till: Till, earlier: [Visit], learner: Learner, edit rng: Rng) -
 }
 
 pub fn Shift.stage(self) -> Stage {
+  claim (result == :counting) == (@till.sale is not none)
+  claim if result == :cashed_up { @till.served.size == 8 }
+
   if @is_cashed_up { :cashed_up } else if @till.sale is none { :reviewing } else { :counting }
 }
 
@@ -74,6 +81,15 @@ pub type Move = call(cents: Int) | pick_up(Piece) | put_back(position: Int) | st
 
 // This and the methods below do nothing at the wrong stage, so a repeated click is harmless.
 pub fn Shift.make(edit self, move: Move) {
+  // The mat changes just as she asked, and no piece is made or lost.
+  claim if old @stage() == :counting {
+    @till.mat == mat_after(move, old @till)
+  } else {
+    identical(self, old self)
+  }
+
+  claim only_moved_pieces(old @till, @till)
+
   sale = @till.sale else return
   match move {
     :call(cents) => @visit.calls.answer(sale, cents)
@@ -93,6 +109,15 @@ pub fn Shift.make(edit self, move: Move) {
   @is_backing_up = move is :put_back(_) | :start_again
 }
 
+spec fn mat_after(move: Move, till: Till) -> [Piece] {
+  match move {
+    :pick_up(piece) if till.drawer.has(piece) => till.mat + [piece]
+    :put_back(position) if 0 <= position < till.mat.size => till.mat.without(position)
+    :start_again => []
+    else => till.mat
+  }
+}
+
 // Several pieces put back in a row are one second thought, so only the first is kept.
 fn Shift.abandon_count(edit self) {
   if not @is_backing_up {
@@ -101,6 +126,12 @@ fn Shift.abandon_count(edit self) {
 }
 
 pub fn Shift.hand_over(edit self, edit learner: Learner) {
+  claim if old @stage() == :counting {
+    handed_over(old @till, @till) and @stage() == :reviewing
+  } else {
+    identical(self, old self) and identical(learner, old learner)
+  }
+
   if @stage() != :counting { return }
   served = @till.hand_over()
   @visit.reading = read_count(served, @visit.calls, @abandoned)
@@ -114,6 +145,8 @@ pub fn Shift.hand_over(edit self, edit learner: Learner) {
 
 // Brings in the next customer, or cashes up after the last.
 pub fn Shift.move_on(edit self, learner: Learner, edit rng: Rng) {
+  claim moved_on(old self, self)
+
   if @stage() != :reviewing { return }
   if @is_on_last_customer() {
     @is_cashed_up = true
@@ -121,4 +154,17 @@ pub fn Shift.move_on(edit self, learner: Learner, edit rng: Rng) {
     @earlier_visits.push(@visit)
     @visit = welcome(edit @till, @earlier_visits, learner, edit rng)
   }
+}
+
+// No money moves between customers, and the next one's count starts afresh.
+pub spec fn moved_on(before: Shift, after: Shift) -> Bool {
+  if before.stage() != :reviewing { return identical(after, before) }
+  after.till.drawer == before.till.drawer
+    and after.till.served == before.till.served
+    and after.till.mat.is_empty()
+    and if before.till.served.size == customers_a_shift {
+      after.stage() == :cashed_up
+    } else {
+      after.stage() == :counting and after.visit.calls == Calls {}
+    }
 }

@@ -101,7 +101,7 @@ pub fn Till.put_all_back(edit self) {
   @mat = []
 }
 
-spec fn only_moved_pieces(before: Till, after: Till) -> Bool {
+pub spec fn only_moved_pieces(before: Till, after: Till) -> Bool {
   after.sale == before.sale and after.served == before.served and every kind: Piece {
     how_many(after.drawer, kind) + how_many(after.mat, kind)
       == how_many(before.drawer, kind) + how_many(before.mat, kind)
@@ -126,6 +126,19 @@ pub fn Till.hand_over(edit self) -> Served {
   @drawer.extend(sale.extra)
   @served.push(served)
   served
+}
+
+// What `hand_over` claims, said of the sale that the page then shows.
+pub spec fn handed_over(before: Till, after: Till) -> Bool {
+  served = after.just_served() else return false
+  served.sale == before.sale
+    and served.given == before.mat
+    and after.served == before.served + [served]
+    and after.drawer == before.drawer + served.sale.tendered + served.sale.extra
+    and worth(served.example) == served.sale.change
+    and every kind: Piece {
+      how_many(served.example, kind) <= how_many(before.drawer, kind) + how_many(before.mat, kind)
+    }
 }
 
 pub fn Till.sales_right(self) -> Int { @served.count(it => it.is_right()) }
