@@ -29,9 +29,28 @@ pub fn Calls.next_question(self, sale: Sale) -> Question? {
 
 // A figure that isn't among the question's choices is ignored.
 pub fn Calls.answer(edit self, sale: Sale, cents: Int) {
+  claim self == after_calling(old self, sale, cents)
+
+  // The right answer is never refused, so it's always among the choices.
+  claim if old @next_question(sale) == :cash_total and cents == sale.due { @total == cents }
+  claim if old @next_question(sale) == :start_after_extra(sale.due)
+      and cents == sale.due - worth(sale.extra)
+      and cents >= 0 {
+    @start == cents
+  }
+
   question = @next_question(sale) else return
   if not question.choices(sale).has(cents) { return }
   if question is :cash_total { @total = cents } else { @start = cents }
+}
+
+pub spec fn after_calling(calls: Calls, sale: Sale, cents: Int) -> Calls {
+  match calls.next_question(sale) {
+    some(question) if not question.choices(sale).has(cents) => calls
+    some(:cash_total) => Calls { ..calls, total: cents }
+    some(:start_after_extra(_)) => Calls { ..calls, start: cents }
+    none => calls
+  }
 }
 
 pub fn Question.choices(self, sale: Sale) -> List<Int> {

@@ -1,7 +1,7 @@
 // A shift: a queue of customers at one till, and what the trainee did with each.
 import json { Json }
 import random { Rng }
-import ./count { Calls, Count }
+import ./count { Calls, Count, after_calling }
 import ./customers { Customer }
 import ./floats { float_for }
 import ./learner { Learner, Plan }
@@ -89,6 +89,15 @@ pub fn Shift.make(edit self, move: Move) {
   }
 
   claim only_moved_pieces(old @till, @till)
+
+  // Her figures are kept as she called them, until she starts again.
+  claim if old @till.sale is some(sale) {
+    @visit.calls == match move {
+      :call(cents) => after_calling(old @visit.calls, sale, cents)
+      :start_again => Calls {}
+      else => old @visit.calls
+    }
+  }
 
   sale = @till.sale else return
   match move {
