@@ -20,6 +20,9 @@ pub fn Calls.cash_total(self, sale: Sale) -> Int? {
   if sale.needs_rounding() { @total } else { sale.due }
 }
 
+// She's only asked for a start when there are extra coins.
+pub fn Calls.could_be_asked_of(self, sale: Sale) -> Bool { @start is none or sale.has_extra() }
+
 pub type Question = cash_total | start_after_extra(total: Int)
 
 pub fn Calls.next_question(self, sale: Sale) -> Question? {

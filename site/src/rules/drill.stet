@@ -5,7 +5,7 @@ import ./advice { verdict }
 import ./change { is_within }
 import ./learner { Learner }
 import ./money { Piece, how_many, worth }
-import ./shift { Shift, moved_on }
+import ./shift { Shift, marked_fairly, moved_on }
 import ./till { handed_over, only_moved_pieces }
 
 // Everyone meets the same first customer, so nothing needs saving until she has done something.
@@ -31,6 +31,8 @@ pub fn Drill.hand_over(edit self) {
   } else {
     identical(self, old self)
   }
+
+  claim if old @shift.stage() == :counting { marked_fairly(@shift, old @learner, @learner) }
 
   @shift.hand_over(edit @learner)
 }
@@ -59,6 +61,9 @@ pub fn any_combination_is_judged_fairly(take drill: Drill, pile: [Piece]) -> Boo
 
 pub fn Drill.move_on(edit self, seed: Int) {
   claim moved_on(old @shift, @shift) and identical(@learner, old @learner)
+  claim if old @shift.stage() == :reviewing and @shift.stage() == :counting {
+    @learner.is_followed_by(@shift.visit.plan)
+  }
 
   var rng = random.new(seed)
   @shift.move_on(@learner, edit rng)

@@ -25,7 +25,23 @@ pub Learner is Json
 
 pub fn Learner.recent(self, skill: Skill) -> List<Mark> { @marks.get(skill) else [] }
 
+pub spec fn Learner.last_stumbled_on(self, skill: Skill) -> Bool {
+  @recent(skill).last() == :stumble
+}
+
+// A stumble that she hasn't made up for decides the plan, and nothing else is called a second try.
+pub spec fn Learner.is_followed_by(self, plan: Plan) -> Bool {
+  if any skill in Skill.all { @last_stumbled_on(skill) } {
+    plan.reason == :second_try and @last_stumbled_on(plan.skill)
+  } else {
+    plan.reason != :second_try
+  }
+}
+
 pub fn Learner.record(edit self, skill: Skill, mark: Mark) {
+  claim @recent(skill).last() == mark
+  claim every other: Skill { other == skill or @recent(other) == (old self).recent(other) }
+
   edit recent = @marks.get_or_insert(skill, [])
   recent.push(mark)
   if recent.size > marks_kept { _ = recent.remove(0) }
@@ -66,6 +82,8 @@ pub Plan is Json
 // A skill that she last stumbled on comes first, and then one that she hasn't met. Otherwise any
 // can come up, and the shakier it is the likelier.
 pub fn Learner.plan(self, edit rng: Rng) -> Plan {
+  claim @is_followed_by(result)
+
   stumbled = Skill.all.filter(skill => @recent(skill).last() == :stumble)
   if rng.choice(stumbled) is some(skill) { return Plan { skill, reason: :second_try } }
   if Skill.all.first_where(skill => @recent(skill).is_empty()) is some(skill) {

@@ -5,7 +5,7 @@ import ./count { Calls, Count, after_calling }
 import ./customers { Customer }
 import ./floats { float_for }
 import ./learner { Learner, Plan }
-import ./money { Piece }
+import ./money { Piece, worth }
 import ./proposals { propose_sales }
 import ./skills { Skill }
 import ./slips { Reading, read_count }
@@ -40,6 +40,8 @@ pub type Shift {
   claim if @is_cashed_up {
     @till.sale is none and @till.served.size == customers_a_shift
   }
+  // A figure that was never asked for would be read as a slip that no skill is marked for.
+  claim if @till.sale is some(sale) { @visit.calls.could_be_asked_of(sale) }
 
 pub Shift is Json
 
@@ -47,6 +49,7 @@ pub fn Shift.new(number: Int, learner: Learner, edit rng: Rng) -> Shift {
   claim result.number == number and result.stage() == :counting
   claim result.till.drawer == float_for(number).pieces() and result.till.served.is_empty()
   claim result.till.mat.is_empty() and result.visit.calls == Calls {}
+  claim learner.is_followed_by(result.visit.plan)
 
   var till = Till(float_for(number).pieces())
   visit = welcome(edit till, [], learner, edit rng)
@@ -141,6 +144,8 @@ pub fn Shift.hand_over(edit self, edit learner: Learner) {
     identical(self, old self) and identical(learner, old learner)
   }
 
+  claim if old @stage() == :counting { marked_fairly(self, old learner, learner) }
+
   if @stage() != :counting { return }
   served = @till.hand_over()
   @visit.reading = read_count(served, @visit.calls, @abandoned)
@@ -152,9 +157,27 @@ pub fn Shift.hand_over(edit self, edit learner: Learner) {
   }
 }
 
+// The sale that has just finished has a stumble exactly if its change was wrong. Each skill that
+// she stumbled on has that as its latest mark, and no other skill has gained one.
+pub spec fn marked_fairly(shift: Shift, before: Learner, after: Learner) -> Bool {
+  served = shift.till.just_served() else return false
+  reading = shift.visit.reading
+  reading.stumbles.is_empty() == (worth(served.given) == served.sale.change)
+    and every skill: Skill {
+      if reading.stumbled_on(skill) {
+        after.last_stumbled_on(skill) and skill.is_tested_by(served.sale)
+      } else {
+        after.recent(skill) == before.recent(skill) or not after.last_stumbled_on(skill)
+      }
+    }
+}
+
 // Brings in the next customer, or cashes up after the last.
 pub fn Shift.move_on(edit self, learner: Learner, edit rng: Rng) {
   claim moved_on(old self, self)
+  claim if old @stage() == :reviewing and @stage() == :counting {
+    learner.is_followed_by(@visit.plan)
+  }
 
   if @stage() != :reviewing { return }
   if @is_on_last_customer() {

@@ -1,5 +1,6 @@
 // The three things that the drill watches.
 import json { Json }
+import ./money { worth }
 import ./sale { Sale }
 
 pub table Skill | title: Str {
@@ -11,6 +12,12 @@ pub table Skill | title: Str {
 pub Skill is Json
 
 pub fn Skill.is_tested_by(self, sale: Sale) -> Bool {
+  claim result == match self {
+    :rounding => sale.lines.sum(line => line.price) % 5 != 0
+    :dollar => (worth(sale.tendered) + worth(sale.extra) - sale.due) % 100 != 0
+    :extra => sale.extra.size > 0
+  }
+
   match self {
     :rounding => sale.needs_rounding()
     :dollar => sale.crosses_dollar()

@@ -35,6 +35,12 @@ pub fn read_count(served: Served, calls: Calls, abandoned: [Count]) -> Reading {
   // Right change is never held against her as a stumble.
   claim if served.is_right() { result.stumbles.is_empty() }
 
+  // Wrong change is never passed off as a clean count.
+  claim if not served.is_right() { not result.stumbles.is_empty() }
+
+  // She isn't blamed for a skill that the sale didn't call for.
+  claim if calls.could_be_asked_of(served.sale) { could_happen_in(served.sale, result.stumbles) }
+
   var reading = Reading {}
   var harmless = abandoned.flat_map(attempt => caught_slips(served, attempt))
   if served.is_right() {
@@ -50,6 +56,16 @@ pub fn read_count(served: Served, calls: Calls, abandoned: [Count]) -> Reading {
   }
 
   reading
+}
+
+spec fn could_happen_in(sale: Sale, slips: [Slip]) -> Bool {
+  every slip in slips {
+    if slip.skill is some(skill) { skill.is_tested_by(sale) }
+  }
+}
+
+pub spec fn Reading.stumbled_on(self, skill: Skill) -> Bool {
+  any slip in @stumbles { slip.skill == skill }
 }
 
 fn Reading.mentions(self, skill: Skill?) -> Bool {
@@ -117,6 +133,9 @@ fn landing(sale: Sale, reached: Int, is_finished: Bool) -> Landing {
 }
 
 fn explain(sale: Sale, attempt: Count, is_finished: Bool = true) -> List<Slip> {
+  claim if is_finished and worth(attempt.pile) != sale.change { not result.is_empty() }
+  claim if attempt.calls.could_be_asked_of(sale) { could_happen_in(sale, result) }
+
   counted = worth(attempt.pile)
   start = possible_starts(sale, attempt.calls).min_by(it => {
     it.slips.size * doubt_per_slip + landing(sale, it.cents + counted, is_finished).doubt
@@ -135,6 +154,15 @@ fn called_slips(sale: Sale, calls: Calls) -> List<Slip> { possible_starts(sale, 
 
 // The first of these supposes no slip beyond those that she called.
 fn possible_starts(sale: Sale, calls: Calls) -> List<Start> {
+  claim if calls.could_be_asked_of(sale) {
+    every start in result { could_happen_in(sale, start.slips) }
+  }
+
+  // Only the right start has no slip behind it.
+  claim every start in result {
+    if start.slips.is_empty() { start.cents == sale.due - worth(sale.extra) }
+  }
+
   extra = worth(sale.extra)
   var starts = List<Start>()
   for total in possible_totals(sale, calls) {
