@@ -3,6 +3,7 @@ import json { Json }
 import random
 import ./advice { verdict }
 import ./change { is_within }
+import ./floats { float_for }
 import ./learner { Learner }
 import ./money { Piece, how_many, worth }
 import ./shift { Shift, marked_fairly, moved_on }
@@ -70,6 +71,24 @@ pub fn Drill.move_on(edit self, seed: Int) {
 }
 
 pub fn Drill.start_next_shift(edit self, seed: Int) {
+  // What's remembered of a shift is the net of its mistakes, and the next has a fresh float.
+  spec served = old @shift.till.served
+  claim if old @shift.stage() == :cashed_up {
+    @results.first() is some(kept)
+      and kept.number == old @shift.number
+      and kept.discrepancy == served.sum(it => it.sale.change - worth(it.given))
+      and kept.sales_right == served.count(it => worth(it.given) == it.sale.change)
+      and @shift.number == kept.number + 1
+      and @shift.till.served.is_empty()
+      and @shift.till.drawer == float_for(@shift.number).pieces()
+  } else {
+    identical(self, old self)
+  }
+
+  // A stumble on the last customer carries over to the next shift's first.
+  claim identical(@learner, old @learner)
+  claim if old @shift.stage() == :cashed_up { @learner.is_followed_by(@shift.visit.plan) }
+
   if @shift.stage() != :cashed_up { return }
   till = @shift.till
   @results.insert(0, ShiftResult {

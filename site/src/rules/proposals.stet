@@ -13,6 +13,13 @@ const comfortable_handful = 7
 
 // The sale that suits the plan best comes first.
 pub fn propose_sales(customer: Customer, plan: Plan, drawer: [Piece], edit rng: Rng) -> List<Sale> {
+  claim result.size == sales_proposed
+  claim every later in 0..result.size {
+    every earlier in 0..later {
+      if plan.skill.is_needed_for(result[later]) { plan.skill.is_needed_for(result[earlier]) }
+    }
+  }
+
   sales = List.filled_by(sales_proposed, _ => make_up_sale(customer, plan, edit rng))
   judged = sales.map(sale => (faults(sale, plan, drawer), sale))
   judged.sorted_by(pair => pair.0).map(pair => pair.1)

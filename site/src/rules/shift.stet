@@ -1,6 +1,7 @@
 // A shift: a queue of customers at one till, and what the trainee did with each.
 import json { Json }
 import random { Rng }
+import ./change { can_make }
 import ./count { Calls, Count, after_calling }
 import ./customers { Customer }
 import ./floats { float_for }
@@ -58,6 +59,16 @@ pub fn Shift.new(number: Int, learner: Learner, edit rng: Rng) -> Shift {
 
 // Brings in someone who hasn't been in yet, with a sale that's chosen for the learner.
 fn welcome(edit till: Till, earlier: [Visit], learner: Learner, edit rng: Rng) -> Visit {
+  // The sale calls for the planned skill, if the drawer can change any proposal that does.
+  claim any propose_sales(_, planned, _, _) returned wanted {
+    planned == result.plan
+      and if any it in wanted {
+        planned.skill.is_needed_for(it) and can_make(it.change, till.drawer)
+      } {
+        till.sale is some(sale) and planned.skill.is_needed_for(sale)
+      }
+  }
+
   strangers = Customer.all.filter(it => earlier.all(visit => visit.customer != it))
   customer = rng.choice(strangers) else panic("there are more customers than a shift has")
   plan = learner.plan(edit rng)
@@ -165,7 +176,7 @@ pub spec fn marked_fairly(shift: Shift, before: Learner, after: Learner) -> Bool
   reading.stumbles.is_empty() == (worth(served.given) == served.sale.change)
     and every skill: Skill {
       if reading.stumbled_on(skill) {
-        after.last_stumbled_on(skill) and skill.is_tested_by(served.sale)
+        after.last_stumbled_on(skill) and skill.is_needed_for(served.sale)
       } else {
         after.recent(skill) == before.recent(skill) or not after.last_stumbled_on(skill)
       }

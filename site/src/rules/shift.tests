@@ -43,6 +43,18 @@ test "someone who ignores extra coins is sent customers who offer them" {
   expect learner.recent(:extra)[..2] == [:stumble, :stumble]
 }
 
+test "someone who keeps slipping at the dollar gets dollars to cross until the silver runs out" {
+  var learner = Learner {}
+  learner.record(:dollar, :stumble)
+  shift = work(each(1..=5), edit learner, sale => sale.change + 100)
+  expect shift.visits().all(visit => visit.plan == Plan { skill: :dollar, reason: :second_try })
+  var silver = float_for(shift.number).pieces().count(it => it.is_silver())
+  for served in shift.till.served {
+    expect (served.sale.change % 100 != 0) == (silver > 0)
+    silver -= served.given.count(it => it.is_silver())
+  }
+}
+
 test "a shift goes on after the whole drawer has been given away" {
   var rng = random.new(3), learner = Learner {}
   var shift = Shift(1, learner, edit rng)

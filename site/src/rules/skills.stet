@@ -11,12 +11,16 @@ pub table Skill | title: Str {
 
 pub Skill is Json
 
-pub fn Skill.is_tested_by(self, sale: Sale) -> Bool {
-  claim result == match self {
+pub spec fn Skill.is_needed_for(self, sale: Sale) -> Bool {
+  match self {
     :rounding => sale.lines.sum(line => line.price) % 5 != 0
     :dollar => (worth(sale.tendered) + worth(sale.extra) - sale.due) % 100 != 0
     :extra => sale.extra.size > 0
   }
+}
+
+pub fn Skill.is_tested_by(self, sale: Sale) -> Bool {
+  claim result == @is_needed_for(sale)
 
   match self {
     :rounding => sale.needs_rounding()

@@ -60,7 +60,7 @@ pub fn read_count(served: Served, calls: Calls, abandoned: [Count]) -> Reading {
 
 spec fn could_happen_in(sale: Sale, slips: [Slip]) -> Bool {
   every slip in slips {
-    if slip.skill is some(skill) { skill.is_tested_by(sale) }
+    if slip.skill is some(skill) { skill.is_needed_for(sale) }
   }
 }
 

@@ -141,7 +141,11 @@ pub spec fn handed_over(before: Till, after: Till) -> Bool {
     }
 }
 
-pub fn Till.sales_right(self) -> Int { @served.count(it => it.is_right()) }
+pub fn Till.sales_right(self) -> Int {
+  claim result == @served.count(it => worth(it.given) == it.sale.change)
+
+  @served.count(it => it.is_right())
+}
 
 pub fn Till.docket_totals(self) -> Int { @served.sum(it => it.sale.total()) }
 
@@ -169,10 +173,15 @@ pub fn Till.discrepancy(self) -> Int {
 
 // The open sale, or else the one that has just finished.
 pub fn Till.latest_sale(self) -> Sale? {
+  claim if @sale is not none { result == @sale }
+  claim if @just_served() is some(served) { result == served.sale }
+
   if @sale is none { @served.last()?.sale } else { @sale }
 }
 
 // This is none once another sale has opened.
 pub fn Till.just_served(self) -> Served? {
+  claim (result is none) == (@sale is not none or @served.is_empty())
+
   if @sale is none { @served.last() } else { none }
 }
