@@ -38,6 +38,40 @@ test "a stumble on an extra coin brings another customer with coins" {
   expect tab.count(css(".payment .extra .cash")) > 0
 }
 
+test "losing count marks no skill, and doesn't bring another customer like that" {
+  tab = open_with(sale_of([1285], [5000]))
+  lay_down(tab, "5c 10c $2 $5 $20")
+  tab.click("Hand it over")
+  expect tab.is_visible("$10 too little") and tab.texts(css(".stumble b")) == ["Keeping count"]
+  expect tab.texts(css(".stumble p")) == ["Keep counting until you reach $50, and go no further."]
+  expect tab.count(css(".marks [role=img]")) == 0 and tab.count(css(".pips .wrong")) == 1
+  move_on(tab)
+  expect tab.is_visible("Let’s see how you go with rounding.")
+  for _ in 0..7 {
+    _ = serve(tab)
+    move_on(tab)
+  }
+
+  expect tab.is_visible("The drawer is $10.00 over")
+  expect tab.texts(css("tbody :is(th, td)"))[5..7] == ["Keeping count", "+$10.00"]
+}
+
+test "a total that she called is still marked when she then loses count" {
+  (call, mark, outlook) = each(
+    ("$12.85", "clean", "Let’s see how you go with crossing a dollar."),
+    ("$12.80", "stumble", "You stumbled on rounding, so here’s another go."),
+  )
+  tab = open_with(sale_of([1283], [5000]))
+  tab.click(call)
+  lay_down(tab, if mark == "clean" { "5c 10c $2 $5 $20" } else { "20c $2 $5 $20" })
+  tab.click("Hand it over")
+  expect tab.texts(css(".stumble b")).last() == "Keeping count"
+  expect tab.count(css(".marks [role=img]")) == 1
+  expect tab.count(css("#skill-rounding .mark-{mark}")) == 1
+  move_on(tab)
+  expect tab.is_visible(outlook)
+}
+
 test "a call that she takes back is marked as a wobble" {
   tab = open_with(sale_of([1798], [2000]))
   tab.click("$17.95")
