@@ -1,0 +1,76 @@
+// The proofs begin at `Shift.make` and `Drill`'s methods. These test the controls that call them.
+import test_tabs { BrowserTab, css, open_tab }
+import ./rules/samples { sale_of }
+import ./trainee { drill_key, lay_down, move_on, on_mat, open_with, serve }
+
+with test_tabs
+
+const every_piece = "5c 10c 20c 50c $1 $2 $5 $10 $20 $50 $100"
+
+// The first customer brings the 50c and the $100 that the float lacks.
+fn open_with_every_piece() -> BrowserTab {
+  tab = open_with(sale_of([9950], [10000], extra: [50]))
+  _ = serve(tab)
+  move_on(tab)
+  tab
+}
+
+test "each slot gives its own piece, and all of them are handed over" {
+  tab = open_with_every_piece()
+  lay_down(tab, every_piece)
+  tab.click("Hand it over")
+  expect on_mat(tab).join(" ") == every_piece
+  expect tab.texts(css("#verdict p")) == ["You gave $188.85"]
+}
+
+test "each key gives its own piece" {
+  tab = open_with_every_piece()
+  for key in "1 2 3 4 5 6 q w e r t".words() { tab.press(key) }
+  expect on_mat(tab).join(" ") == every_piece
+}
+
+test "the piece that's clicked is the one that goes back" {
+  tab = open_with_every_piece()
+  stock = tab.texts(css(".stock"))
+  lay_down(tab, every_piece)
+  for label in "$5 $100 5c 50c $20 10c $50 $1 $10 20c $2".words() {
+    others = on_mat(tab).filter(it => it != label)
+    tab.click("Put back {label}")
+    expect on_mat(tab) == others
+  }
+
+  expect tab.texts(css(".stock")) == stock
+}
+
+test "a key that's held down takes one piece" {
+  tab = open_tab("/")
+  tab.key_down("1")
+  tab.key_repeat("1")
+  tab.key_up("1")
+  expect on_mat(tab) == ["5c"]
+}
+
+// Does `act` twice at once: the second time is in a tab that hasn't yet heard of the first.
+fn in_two_tabs(tab: BrowserTab, act: fn(BrowserTab)) {
+  earlier = tab.stored(:local, drill_key)
+  other = open_tab("/")
+  act(other)
+  later = other.stored(:local, drill_key)
+  other.close()
+  tab.store(:local, drill_key, earlier)
+  tab.store(:local, drill_key, later, is_heard: false)
+  act(tab)
+}
+
+test "two tabs at once can't both take the last coin, hand over or move on" {
+  tab = open_with(sale_of([1400], [2000]))
+  in_two_tabs(tab, it => it.click("Take $1"))
+  lay_down(tab, "$2")
+  in_two_tabs(tab, it => it.click("Take $2"))
+  expect on_mat(tab) == ["$1", "$1", "$2", "$2"]
+  in_two_tabs(tab, it => it.click("Hand it over"))
+  expect tab.is_visible("Spot on")
+  in_two_tabs(tab, move_on)
+  expect tab.is_visible("Shift 1, customer 2 of 8")
+  expect (tab.count(css(".pips .right")), tab.count(css(".pips .wrong"))) == (1, 0)
+}
