@@ -81,6 +81,17 @@ test "a call that she takes back is marked as a wobble" {
   expect tab.count(css("#skill-rounding .mark-wobble")) == 1
 }
 
+test "two trainees who do the same get different sales after the first" {
+  var dockets = List<List<Text>>()
+  for tab in [open_tab("/"), open_tab("/", browser: "phone")] {
+    _ = serve(tab)
+    move_on(tab)
+    dockets.push(tab.texts(css(".docket .item")))
+  }
+
+  expect dockets[0] != dockets[1]
+}
+
 test "a finished shift is remembered" {
   tab = open_tab("/")
   for too_much in [-100, 0, 0, 0, 0, 0, 0, 0] {

@@ -32,6 +32,21 @@ test "the closing discrepancy is the net of her mistakes" {
     == ["Dazza", "$17.20", "$20.20", "$3.00", "$2.80", "Extra coins", "+$0.20"]
 }
 
+test "each row of the ledger has its own customer and slip" {
+  tab = open_tab("/")
+  var names = List<Text>(), slips = List<Text>()
+  for number in 1..=8 {
+    names.push(tab.texts(css(".bubble h2"))[0].cut(',').0)
+    _ = serve(tab, too_much: if number == 3 { -100 } else { 0 })
+    slips.push(tab.texts(css(".stumble b")).join(", "))
+    tab.click(if number == 8 { "Cash up" } else { "Next customer" })
+  }
+
+  expect tab.texts(css("tbody tr > :nth-child(1)")) == names
+  expect tab.texts(css("tbody tr > :nth-child(6)")) == slips
+  expect tab.is_visible("1 customer got the wrong change. That extra money isn’t ours.")
+}
+
 test "mistakes that cancel out aren't passed off as a perfect shift" {
   tab = open_tab("/")
   for too_much in [-100, 100, 0, 0, 0, 0, 0, 0] {

@@ -16,4 +16,16 @@ test "advice on crossing a dollar gives each leg of the count" {
   expect advice(:missed_dollar, with_extra).ends_with("From $17.50, it’s 50c to $18.")
 }
 
+test "advice on extra coins gives the right start" {
+  slip = each(Slip.extra_ignored, Slip.extra_added, Slip.extra_taken_twice)
+  words = advice(slip, sale_of([1721], [2000], extra: [20]))
+  expect words.starts_with("Looks like the extra 20c") and words.ends_with("count from $17.00.")
+}
+
+test "she isn't promised another go by a sale that doesn't give her one" {
+  plan = Plan { skill: :dollar, reason: :second_try }
+  expect why_chosen(plan, sale_of([1785], [2000])) is not none
+  expect why_chosen(plan, sale_of([1800], [2000])) is none
+}
+
 expect [-5, 0, 120].map(balance) == ["$0.05 short", "balanced", "$1.20 over"]

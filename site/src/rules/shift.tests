@@ -88,3 +88,19 @@ test "pieces that go back in a row are one second thought" {
   for move in moves { shift.make(move) }
   expect shift.abandoned.map(attempt => worth(attempt.pile)) == [15, 100]
 }
+
+test "a second thought isn't held against her with the next customer" {
+  var rng = random.new(3), learner = Learner {}
+  var shift = Shift(1, learner, edit rng), wobbles = List<Int>()
+  shift.make(:call(open_sale(shift).due + 5))
+  shift.make(:start_again)
+  for _ in 0..2 {
+    pile = find_change(open_sale(shift).change, shift.till.drawer) else panic("there's no change")
+    for piece in pile { shift.make(:pick_up(piece)) }
+    shift.hand_over(edit learner)
+    wobbles.push(shift.visit.reading.wobbles.size)
+    shift.move_on(learner, edit rng)
+  }
+
+  expect wobbles == [1, 0]
+}

@@ -58,6 +58,14 @@ test "a slip that she takes back is a wobble" {
   expect wobbles(with_extra(), [10, 20, 50, 100]) == [:extra_ignored]
 }
 
+test "a slip that she repeats gets one remark" {
+  tries = List.filled(2, Count { calls: Calls {}, pile: pieces([20]) })
+  expect read_count(serve(plain(), [5, 10, 200]), Calls {}, tries)
+    == Reading { wobbles: [:missed_dollar] }
+  expect read_count(serve(plain(), [20, 200]), Calls {}, tries)
+    == Reading { stumbles: [:missed_dollar] }
+}
+
 test "a change of mind isn't a wobble" {
   expect wobbles(plain(), [10]).is_empty()
   expect wobbles(plain(), [5, 10, 100]).is_empty()
@@ -83,6 +91,7 @@ test "a skill is marked only when the count showed something about it" {
   expect marks(odd_cents(), [50]) == [none, :stumble, none]
   expect marks(odd_cents(), [50], calls: Calls { total: 1785 }) == [:clean, :stumble, none]
   expect marks(with_extra(), []) == [none, none, none]
+  expect marks(with_extra(), [], calls: Calls { start: 1700 }) == [none, none, :clean]
 }
 
 test "wrong change always gets an explanation" (given: List<Piece>) {
