@@ -99,6 +99,9 @@ test "a second thought isn't held against her with the next customer" {
     for piece in pile { shift.make(:pick_up(piece)) }
     shift.hand_over(edit learner)
     wobbles.push(shift.visit.reading.wobbles.size)
+
+    // The old call could only be misread against another total that needs rounding.
+    learner.record(:rounding, :stumble)
     shift.move_on(learner, edit rng)
   }
 
