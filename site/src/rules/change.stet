@@ -58,8 +58,6 @@ fn search(
       is_dead_end(amount - tried * largest.cents, drawer, kinds - 1)
     }
 
-    invariant are_dead_ends(dead_ends, drawer)
-
     rest = search(amount - used * largest.cents, drawer, kinds - 1, edit dead_ends) else continue
     return rest + List.filled(used, largest)
   }
@@ -69,7 +67,6 @@ fn search(
     if is_within(pile, drawer) { worth_of_smallest(pile, kinds) != amount }
   } by {
     split_off_largest(pile, kinds)
-    worth_no_more(pile, drawer, kinds - 1)
     prove if how_many(pile, largest) <= most {
       is_dead_end(amount - how_many(pile, largest) * largest.cents, drawer, kinds - 1)
     }
@@ -108,6 +105,8 @@ proof fn worth_no_more(pile: [Piece], drawer: [Piece], kinds: Int) {
   if kinds > 0 {
     worth_no_more(pile, drawer, kinds - 1)
     split_off_largest(pile, kinds)
+
+    // The drawer splits in the same way, and has at least as many of the largest.
     split_off_largest(drawer, kinds)
   }
 }
