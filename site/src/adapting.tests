@@ -72,6 +72,14 @@ test "a total that she called is still marked when she then loses count" {
   expect tab.is_visible(outlook)
 }
 
+test "rounding the silver away earns no tick for crossing a dollar" {
+  tab = open_with(sale_of([1797], [2000]))
+  if each(true, false) { tab.click("$18.00") }
+  lay_down(tab, "$2")
+  tab.click("Hand it over")
+  expect tab.texts(css(".standing")) == ["Shaky", "Not seen yet", "Not seen yet"]
+}
+
 test "a call that she takes back is marked as a wobble" {
   tab = open_with(sale_of([1798], [2000]))
   tab.click("$17.95")
