@@ -157,6 +157,12 @@ pub fn Shift.hand_over(edit self, edit learner: Learner) {
 
   claim if old @stage() == :counting { marked_fairly(self, old learner, learner) }
 
+  // Only change that has silver in it can earn a tick for crossing a dollar.
+  claim if learner.recent(:dollar) != (old learner).recent(:dollar)
+      and learner.recent(:dollar).last() == :clean {
+    any piece in old @till.mat { piece.is_silver() }
+  }
+
   if @stage() != :counting { return }
   served = @till.hand_over()
   @visit.reading = read_count(served, @visit.calls, @abandoned)
