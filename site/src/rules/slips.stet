@@ -78,6 +78,9 @@ pub fn Reading.mark(self, skill: Skill, served: Served, calls: Calls) -> Mark? {
   if @stumbles.any(slip => slip.skill == skill) { return :stumble }
   if @wobbles.any(slip => slip.skill == skill) { return :wobble }
 
+  // A false start can fall on a whole dollar, which leaves her none to cross.
+  if skill == :dollar and not served.given.any(piece => piece.is_silver()) { return none }
+
   // A count that went astray earns credit only for what she called.
   was_called = match skill {
     :rounding => calls.total is not none
