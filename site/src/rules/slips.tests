@@ -94,6 +94,14 @@ test "a skill is marked only when the count showed something about it" {
   expect marks(with_extra(), [], calls: Calls { start: 1700 }) == [none, none, :clean]
 }
 
+test "a skill gets no tick when it's as likely as another to have been the slip" {
+  // Rounding up to $17.10 gives $2.95, and so does leaving out the 5c.
+  sale = sale_of([1706], [2000], extra: [5])
+  given = [5, 20, 20, 50, 200]
+  expect marks(sale, given) == [none, none, :stumble]
+  expect marks(sale, given, calls: Calls { total: 1705 }) == [:clean, none, :stumble]
+}
+
 test "wrong change always gets an explanation" (given: List<Piece>) {
   served = serve(each(plain(), odd_cents(), with_extra()), given.map(piece => piece.cents))
   expect read_count(served, Calls {}, []).stumbles.is_empty() == served.is_right()
