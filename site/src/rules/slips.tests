@@ -1,4 +1,8 @@
+import random
+import ./customers { Customer }
+import ./learner { Plan }
 import ./money { fewest_pieces }
+import ./proposals { propose_sales }
 import ./samples { pieces, sale_of }
 
 // Each of these is paid with $20. The first two are owed $2.15, and the last is owed $3.
@@ -16,7 +20,7 @@ fn stumbles(sale: Sale, given: [Int], calls: Calls = Calls {}) -> List<Slip> {
 
 // She lays down `first_try`, goes back on it, and then gives the right change.
 fn wobbles(sale: Sale, first_try: [Int], calls: Calls = Calls {}) -> List<Slip> {
-  served = serve(sale, fewest_pieces(sale.change).map(piece => piece.cents))
+  served = serve(sale, in_cents(sale.change))
   read_count(served, Calls {}, [Count { calls, pile: pieces(first_try) }]).wobbles
 }
 
@@ -105,4 +109,43 @@ test "a skill gets no tick when it's as likely as another to have been the slip"
 test "wrong change always gets an explanation" (given: List<Piece>) {
   served = serve(each(plain(), odd_cents(), with_extra()), given.map(piece => piece.cents))
   expect read_count(served, Calls {}, []).stumbles.is_empty() == served.is_right()
+}
+
+// Each single slip that a trainee could make in a sale, with its skill and the change she'd give.
+fn single_slips(sale: Sale) -> List<(Skill, Int)> {
+  var slips = List<(Skill, Int)>()
+  below = sale.total() - sale.total() % 5
+  for rounded in [below, below + 5] {
+    if sale.needs_rounding() and rounded != sale.due {
+      slips.push((:rounding, sale.paid() - rounded))
+    }
+  }
+
+  for times_taken_off in [0, -1, 2] {
+    given = sale.count_to() - sale.due + times_taken_off * worth(sale.extra)
+    if sale.has_extra() { slips.push((:extra, given)) }
+  }
+
+  for out_by in [-dollar, dollar] {
+    if sale.crosses_dollar() { slips.push((:dollar, sale.change + out_by)) }
+  }
+
+  slips.filter(((_, given)) => given >= 0)
+}
+
+fn in_cents(amount: Int) -> List<Int> { fewest_pieces(amount).map(piece => piece.cents) }
+
+test "a skill is ticked for right change, and never when she slipped on it" (
+  customer: Customer,
+  plan: Plan,
+  seed: u16,
+) {
+  var rng = random.new(seed)
+  for sale in propose_sales(customer, plan, [], edit rng)[..20] {
+    earned: List<Mark?> = Skill.all.map(it => if it.is_tested_by(sale) { :clean } else { none })
+    expect marks(sale, in_cents(sale.change)) == earned
+    for (skill, given) in single_slips(sale) {
+      expect marks(sale, in_cents(given))[Int(skill)] != :clean
+    }
+  }
 }
