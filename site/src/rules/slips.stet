@@ -81,7 +81,8 @@ pub fn Reading.mark(self, skill: Skill, served: Served, calls: Calls) -> Mark? {
   // A false start can fall on a whole dollar, which leaves her none to cross.
   if skill == :dollar and not served.given.any(piece => piece.is_silver()) { return none }
 
-  // A count that went astray earns credit only for what she called.
+  // A count that went astray, or that leaves the skill in doubt, earns credit only for what she
+  // called.
   was_called = match skill {
     :rounding => calls.total is not none
     :extra => calls.start is not none
@@ -89,7 +90,16 @@ pub fn Reading.mark(self, skill: Skill, served: Served, calls: Calls) -> Mark? {
   }
 
   went_astray = @stumbles.has(:lost_count) or @stumbles.has(:missed_dollar)
-  if was_called or not went_astray { :clean } else { none }
+  if was_called or not (went_astray or is_in_doubt(skill, served, calls)) { :clean } else { none }
+}
+
+// Whether a slip on the skill explains her wrong change as well as anything does.
+fn is_in_doubt(skill: Skill, served: Served, calls: Calls) -> Bool {
+  if served.is_right() { return false }
+  (sale, counted) = (served.sale, worth(served.given))
+  starts = possible_starts(sale, calls)
+  least = starts.map(it => it.doubt(sale, counted)).min()
+  starts.any(it => it.doubt(sale, counted) == least and it.slips.any(slip => slip.skill == skill))
 }
 
 fn caught_slips(served: Served, attempt: Count) -> List<Slip> {
@@ -128,6 +138,10 @@ table Landing     | doubt: Int {
 
 const doubt_per_slip = 2
 
+fn Start.doubt(self, sale: Sale, counted: Int, is_finished: Bool = true) -> Int {
+  @slips.size * doubt_per_slip + landing(sale, @cents + counted, is_finished).doubt
+}
+
 fn landing(sale: Sale, reached: Int, is_finished: Bool) -> Landing {
   over = reached - sale.count_to()
   if over % dollar != 0 { return :between_dollars }
@@ -140,9 +154,9 @@ fn explain(sale: Sale, attempt: Count, is_finished: Bool = true) -> List<Slip> {
   claim if attempt.calls.could_be_asked_of(sale) { could_happen_in(sale, result) }
 
   counted = worth(attempt.pile)
-  start = possible_starts(sale, attempt.calls).min_by(it => {
-    it.slips.size * doubt_per_slip + landing(sale, it.cents + counted, is_finished).doubt
-  }) else panic("there's always a start")
+  start = possible_starts(sale, attempt.calls)
+      .min_by(it => { it.doubt(sale, counted, is_finished: is_finished) })
+    else panic("there's always a start")
 
   was_crossing = sale.crosses_dollar() and counted > 0
   match landing(sale, start.cents + counted, is_finished) {
