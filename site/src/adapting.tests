@@ -38,6 +38,15 @@ test "a stumble on an extra coin brings another customer with coins" {
   expect tab.count(css(".payment .extra .cash")) > 0
 }
 
+test "overlooking one of two extra coins is a stumble on extra coins" {
+  tab = open_with(sale_of([1720], [2000], extra: [200, 20]))
+  lay_down(tab, each("$1 $2", "20c 20c 20c 20c $2 $2"))
+  tab.click("Hand it over")
+  expect tab.texts(css(".stumble b")) == ["Extra coins"]
+  move_on(tab)
+  expect tab.is_visible("You stumbled on extra coins, so here’s another go.")
+}
+
 test "losing count marks no skill, and doesn't bring another customer like that" {
   tab = open_with(sale_of([1285], [5000]))
   lay_down(tab, "5c 10c $2 $5 $20")
