@@ -121,7 +121,11 @@ fn single_slips(sale: Sale) -> List<(Skill, Int)> {
     }
   }
 
-  for times_taken_off in [0, -1, 2] {
+  // She may overlook any of the extra coins, or all of them.
+  var overlooked: List<Int> = [0]
+  for coin in sale.extra { overlooked += overlooked.map(cents => cents + coin.cents) }
+  for cents in overlooked[1..] { slips.push((:extra, sale.change - cents)) }
+  for times_taken_off in [-1, 2] {
     given = sale.count_to() - sale.due + times_taken_off * worth(sale.extra)
     if sale.has_extra() { slips.push((:extra, given)) }
   }
@@ -135,17 +139,35 @@ fn single_slips(sale: Sale) -> List<(Skill, Int)> {
 
 fn in_cents(amount: Int) -> List<Int> { fewest_pieces(amount).map(piece => piece.cents) }
 
+fn some_sales(customer: Customer, plan: Plan, seed: Int) -> List<Sale> {
+  var rng = random.new(seed)
+  propose_sales(customer, plan, [], edit rng)[..20]
+}
+
 test "a skill is ticked for right change, and never when she slipped on it" (
   customer: Customer,
   plan: Plan,
   seed: u16,
 ) {
-  var rng = random.new(seed)
-  for sale in propose_sales(customer, plan, [], edit rng)[..20] {
+  for sale in some_sales(customer, plan, seed) {
     earned: List<Mark?> = Skill.all.map(it => if it.is_tested_by(sale) { :clean } else { none })
     expect marks(sale, in_cents(sale.change)) == earned
     for (skill, given) in single_slips(sale) {
       expect marks(sale, in_cents(given))[Int(skill)] != :clean
+    }
+  }
+}
+
+test "a slip is put down to its own skill, or to one that gives the same change" (
+  customer: Customer,
+  plan: Plan,
+  seed: u16,
+) {
+  for sale in some_sales(customer, plan, seed) {
+    slips = single_slips(sale)
+    for (_, given) in slips {
+      blamed = stumbles(sale, in_cents(given))
+      expect blamed.size == 1 and blamed[0].skill is some(skill) and slips.has((skill, given))
     }
   }
 }
