@@ -55,6 +55,8 @@ pub fn advice(slip: Slip, sale: Sale) -> Text {
     :misrounded(to) => "Looks like you rounded to {dollars(to)}. {how_to_round(sale)}"
     :rounded_each_line(to) =>
       "Rounding each line gives {dollars(to)}, but only the total is rounded. {how_to_round(sale)}"
+    :extra_ignored if sale.extra.size > 1 =>
+      "Looks like some or all of the extra {extra} was left out. {take_it_off}"
     :extra_ignored => "Looks like the extra {extra} was left out. {take_it_off}"
     :extra_added => "Looks like the extra {extra} was added on. {take_it_off}"
     :extra_taken_twice => "Looks like the extra {extra} came off twice. {take_it_off}"

@@ -22,6 +22,12 @@ test "advice on extra coins gives the right start" {
   expect words.starts_with("Looks like the extra 20c") and words.ends_with("count from $17.00.")
 }
 
+test "advice on several extra coins allows that she took some of them off" {
+  words = advice(:extra_ignored, sale_of([1720], [2000], extra: [200, 20]))
+  expect words.starts_with("Looks like some or all of the extra $2.20 was left out.")
+  expect words.ends_with("count from $15.00.")
+}
+
 test "she isn't promised another go by a sale that doesn't give her one" {
   plan = Plan { skill: :dollar, reason: :second_try }
   expect why_chosen(plan, sale_of([1785], [2000])) is not none

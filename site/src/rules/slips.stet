@@ -195,6 +195,15 @@ fn possible_starts(sale: Sale, calls: Calls) -> List<Start> {
     }
   }
 
+  // Of several extra coins, she may have taken off just one, or all but one.
+  if calls.start is none and sale.extra.size > 1 {
+    total = calls.cash_total(sale) else sale.due
+    for taken_off in sale.extra.flat_map(coin => [coin.cents, extra - coin.cents]) {
+      slips = rounding_slips(sale, total) + [:extra_ignored]
+      starts.push(Start { cents: total - taken_off, slips })
+    }
+  }
+
   starts
 }
 
