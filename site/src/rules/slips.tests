@@ -4,6 +4,7 @@ import ./learner { Plan }
 import ./money { fewest_pieces }
 import ./proposals { propose_sales }
 import ./samples { pieces, sale_of }
+import ./till { Till }
 
 // Each of these is paid with $20. The first two are owed $2.15, and the last is owed $3.
 fn plain() -> Sale { sale_of([1785], [2000]) }
@@ -81,6 +82,24 @@ test "stepping over the dollar is a wobble only if the drawer let her stop on it
   expect read_count(served, Calls {}, []).wobbles == [:stepped_over_dollar]
   expect read_count(Served { ..served, example: served.given }, Calls {}, []) == Reading {}
   expect read_count(serve(plain(), [5, 10, 50, 50, 100]), Calls {}, []) == Reading {}
+}
+
+fn serve_from(drawer: [Piece], sale: Sale, given: [Piece]) -> Served {
+  var till = Till(drawer)
+  till.open_sale([sale], [])
+  for piece in given { till.pick_up(piece) }
+  till.hand_over()
+}
+
+test "stepping over the dollar is noticed when the $1 coins have run out" {
+  drawer = pieces([50, 50, 20, 20, 20, 10, 5])
+  served = serve_from(drawer, sale_of([1885], [2000]), pieces([20, 20, 20, 50, 5]))
+  expect read_count(served, Calls {}, []).wobbles == [:stepped_over_dollar]
+}
+
+test "the example stops on the dollar when the $1 coins have run out" {
+  served = serve_from(pieces([50, 20, 20, 20, 20, 10, 10]), sale_of([870], [1000]), [])
+  expect running_count(870, served.example) == [880, 900, 910, 930, 950, 1000]
 }
 
 fn marks(sale: Sale, given: [Int], calls: Calls = Calls {}) -> List<Mark?> {
