@@ -1,4 +1,5 @@
 import random
+import ./change { find_change }
 import ./customers { Customer }
 import ./learner { Plan }
 import ./money { fewest_pieces }
@@ -100,6 +101,37 @@ test "stepping over the dollar is noticed when the $1 coins have run out" {
 test "the example stops on the dollar when the $1 coins have run out" {
   served = serve_from(pieces([50, 20, 20, 20, 20, 10, 10]), sale_of([870], [1000]), [])
   expect running_count(870, served.example) == [880, 900, 910, 930, 950, 1000]
+}
+
+// Every pair of amounts that the drawer can make at once, where the first is under a dollar.
+fn two_legs(drawer: [Piece]) -> Set<(Int, Int)> {
+  var legs = Set.of([(0, 0)])
+  for piece in drawer {
+    for (first, second) in copy legs {
+      if first + piece.cents < 100 { legs.add((first + piece.cents, second)) }
+      legs.add((first, second + piece.cents))
+    }
+  }
+
+  legs
+}
+
+type Stock = Int where 0 <= it <= 5
+
+test "the example stops on the dollar, and she's asked to, just when the drawer allows it" (
+  coins: [Stock; 5],
+) {
+  drawer = Piece.all[..5].flat_map(piece => List.filled(coins[Int(piece)], piece))
+  legs = two_legs(drawer)
+  for change in 5..400 by 5 {
+    given = find_change(change, drawer) else continue
+    served = serve_from(drawer, sale_of([1000 - change], [1000]), given)
+    gap = change % 100
+    can_stop = gap > 0 and legs.has((gap, change - gap))
+    expect running_count(0, served.example).has(gap) == can_stop
+    expect read_count(served, Calls {}, []).wobbles.has(:stepped_over_dollar)
+      == (can_stop and not running_count(0, given).has(gap))
+  }
 }
 
 fn marks(sale: Sale, given: [Int], calls: Calls = Calls {}) -> List<Mark?> {
