@@ -1,5 +1,5 @@
 // Finding change in a drawer that may have run out of some pieces.
-import ./money { Piece, how_many, worth }
+import ./money { Piece, dollar, how_many, worth }
 
 pub fn is_within(pile: [Piece], drawer: [Piece]) -> Bool {
   claim result == every kind: Piece { how_many(pile, kind) <= how_many(drawer, kind) }
@@ -20,6 +20,38 @@ pub fn find_change(amount: Int, drawer: [Piece]) -> List<Piece>? {
 
   var dead_ends = Set<(Int, Int)>()
   search(amount, drawer, Piece.all.size, edit dead_ends)
+}
+
+// The change as the lesson counts it, which is to the next dollar first if the drawer allows that.
+pub fn count_back(amount: Int, drawer: [Piece]) -> List<Piece>? {
+  claim if result is some(pile) { worth(pile) == amount and is_within(pile, drawer) }
+  claim (result is not none) == can_make(amount, drawer)
+
+  any_pile = try find_change(amount, drawer)
+  gap = amount % dollar
+  (to_dollar, from_dollar) = find_legs(gap, amount - gap, drawer, gap) else return any_pile
+  to_dollar + from_dollar
+}
+
+// Makes two amounts at once, with no piece worth over `limit` in the first. It tries each way to
+// make the first, since some may use up coins that the second needs.
+fn find_legs(first: Int, second: Int, drawer: [Piece], limit: Int) -> (List<Piece>, List<Piece>)? {
+  claim if result is some(legs) {
+    worth(legs.0) == first and worth(legs.1) == second and every kind: Piece {
+      how_many(legs.0, kind) + how_many(legs.1, kind) <= how_many(drawer, kind)
+    }
+  }
+
+  if first == 0 { return (List<Piece>(), try find_change(second, drawer)) }
+  for piece in reverse Piece.all {
+    if piece.cents > min(first, limit) { continue }
+    position = drawer.find(piece) else continue
+    left = drawer[..position] + drawer[position + 1..]
+    (smaller, second_leg) = find_legs(first - piece.cents, second, left, piece.cents) else continue
+    return (smaller + [piece], second_leg)
+  }
+
+  none
 }
 
 // This uses only the smallest `kinds` kinds of piece. Without `dead_ends`, a drawer that's out of

@@ -121,7 +121,7 @@ fn had_gone_wrong(served: Served, pile: [Piece]) -> Bool {
 // Whether her silver passed the next dollar without stopping on it, when the drawer let her stop.
 fn steps_over_dollar(served: Served, pile: [Piece]) -> Bool {
   gap = served.sale.change % dollar
-  could_stop = gap > 0 and worth(silver(served.example)) == gap
+  could_stop = running_count(0, served.example).has(gap)
   could_stop and worth(silver(pile)) > gap and not running_count(0, silver(pile)).has(gap)
 }
 

@@ -13,7 +13,7 @@ fn odd_cents() -> Sale { sale_of([1783], [2000]) }
 fn with_extra() -> Sale { sale_of([1720], [2000], extra: [20]) }
 
 fn serve(sale: Sale, given: [Int]) -> Served {
-  Served { sale, given: pieces(given), example: fewest_pieces(sale.change) }
+  Served { sale, given: pieces(given), example: fewest_pieces(sale.change).reversed() }
 }
 
 fn stumbles(sale: Sale, given: [Int], calls: Calls = Calls {}) -> List<Slip> {

@@ -1,10 +1,11 @@
 // The till through one shift. Money moves only here, so the claims on Till hold for the whole page.
 import json { Json }
-import ./change { can_make, find_change }
+import ./change { can_make, count_back }
 import ./money { Piece, how_many, worth }
 import ./sale { Line, Sale }
 
-// `example` is one way that the drawer could have made the right change.
+// `example` is one way that the drawer could have made the right change. It stops on the next
+// dollar if any way does.
 pub data Served { sale: Sale, given: List<Piece>, example: List<Piece> }
 pub Served is Json
 
@@ -62,7 +63,7 @@ pub fn Till.open_sale(edit self, wanted: [Sale], last_resort: [Line]) {
   claim @drawer == old @drawer and @served == old @served and @mat.is_empty()
 
   for sale in wanted {
-    example = find_change(sale.change, @drawer) else continue
+    example = count_back(sale.change, @drawer) else continue
     (@sale, @example) = (sale, example)
     return
   }
