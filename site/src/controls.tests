@@ -50,8 +50,8 @@ test "a key that's held down takes one piece" {
   expect on_mat(tab) == ["5c"]
 }
 
-// Does `act` twice at once: the second time is in a tab that hasn't yet heard of the first.
-fn in_two_tabs(tab: BrowserTab, act: fn(BrowserTab)) {
+// Does `act` in another tab, and `tab` doesn't hear of it.
+fn behind_the_back_of(tab: BrowserTab, act: fn(BrowserTab)) {
   earlier = tab.stored(:local, drill_key)
   other = open_tab("/")
   act(other)
@@ -59,6 +59,11 @@ fn in_two_tabs(tab: BrowserTab, act: fn(BrowserTab)) {
   other.close()
   tab.store(:local, drill_key, earlier)
   tab.store(:local, drill_key, later, is_heard: false)
+}
+
+// Does `act` twice at once: the second time is in a tab that hasn't yet heard of the first.
+fn in_two_tabs(tab: BrowserTab, act: fn(BrowserTab)) {
+  behind_the_back_of(tab, act)
   act(tab)
 }
 
@@ -73,4 +78,17 @@ test "two tabs at once can't both take the last coin, hand over or move on" {
   in_two_tabs(tab, move_on)
   expect tab.is_visible("Shift 1, customer 2 of 8")
   expect (tab.count(css(".pips .right")), tab.count(css(".pips .wrong"))) == (1, 0)
+}
+
+test "a tab that has fallen behind doesn't send the next customer off with no change" {
+  tab = open_with(sale_of([1800], [2000]))
+  lay_down(tab, "$2")
+  behind_the_back_of(tab, other => {
+    other.click("Hand it over")
+    move_on(other)
+  })
+
+  tab.click("Hand it over")
+  expect (tab.count(css(".pips .right")), tab.count(css(".pips .wrong"))) == (1, 0)
+  expect tab.is_visible("Shift 1, customer 2 of 8") and tab.is_visible("No change to give")
 }
