@@ -92,3 +92,46 @@ test "a tab that has fallen behind doesn't send the next customer off with no ch
   expect (tab.count(css(".pips .right")), tab.count(css(".pips .wrong"))) == (1, 0)
   expect tab.is_visible("Shift 1, customer 2 of 8") and tab.is_visible("No change to give")
 }
+
+fn serve_and_move_on(tab: BrowserTab, customers: Int) {
+  for _ in 0..customers {
+    tab.press("h")
+    move_on(tab)
+  }
+}
+
+// Each of these leaves the shift at the stage that it was at, but on a later customer.
+fn go_round_again(tab: BrowserTab) {
+  if tab.is_visible("Start shift 2") {
+    tab.click("Start shift 2")
+    serve_and_move_on(tab, 8)
+  } else if tab.is_visible("Next customer") {
+    move_on(tab)
+    tab.press("h")
+  } else {
+    serve_and_move_on(tab, 1)
+    lay_down(tab, "5c")
+  }
+}
+
+test "no control acts on a customer who isn't on the screen" {
+  control =
+    each("Take $1", "Put back 5c", "Start again", "Hand it over", "Next customer", "Start shift 2")
+  tab = open_tab("/")
+  lay_down(tab, "5c")
+  if control == "Next customer" { tab.press("h") }
+  if control == "Start shift 2" { serve_and_move_on(tab, 8) }
+  behind_the_back_of(tab, go_round_again)
+  saved = tab.stored(:local, drill_key)
+  tab.click(control)
+  expect tab.stored(:local, drill_key) == saved
+  expect tab.screen() == open_tab("/").screen()
+}
+
+test "a pile that isn't on the screen isn't handed over" {
+  tab = open_with(sale_of([1800], [2000]))
+  lay_down(tab, "$2")
+  behind_the_back_of(tab, other => other.click(each("Take $5", "Put back $2")))
+  tab.click("Hand it over")
+  expect tab.count(css("#verdict")) == 0 and on_mat(tab) != ["$2"]
+}
