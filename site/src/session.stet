@@ -10,26 +10,34 @@ pub live shift = @saved.value.shift
 pub live learner = @saved.value.learner
 pub live results = @saved.value.results
 
+// Another tab may have moved on before this one has heard. A press then only brings this one up to
+// date, since it was meant for the sale on the screen.
+fn change_if_shown(make_change: pure fn(edit Drill)) {
+  shown = copy @shift
+  @saved.change(it => if it.shift.is_on_same_sale_as(shown) { make_change(edit it) })
+}
+
 pub fn make(move: Move) {
   pieces_before = @shift.till.mat.size
-  @saved.change(it => it.shift.make(move))
+  change_if_shown(it => it.shift.make(move))
   if move is :pick_up(piece) and @shift.till.mat.size > pieces_before { sounds.lay_down(piece) }
 }
 
 pub fn hand_over() {
   if @shift.stage() != :counting { return }
-  @saved.change(it => it.hand_over())
+  pile = copy @shift.till.mat
+  change_if_shown(it => if it.shift.till.mat == pile { it.hand_over() })
   if @shift.till.just_served() is some(served) { sounds.verdict(served.is_right()) }
 }
 
 pub fn move_on() {
   seed = fresh_seed()
-  @saved.change(it => it.move_on(seed))
+  change_if_shown(it => it.move_on(seed))
 }
 
 pub fn start_next_shift() {
   seed = fresh_seed()
-  @saved.change(it => it.start_next_shift(seed))
+  change_if_shown(it => it.start_next_shift(seed))
 }
 
 pub fn start_over() { @saved.set(Drill()) }

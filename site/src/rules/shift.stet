@@ -90,6 +90,12 @@ pub fn Shift.customer_number(self) -> Int { @earlier_visits.size + 1 }
 
 pub fn Shift.is_on_last_customer(self) -> Bool { @customer_number() == customers_a_shift }
 
+pub fn Shift.is_on_same_sale_as(self, other: Shift) -> Bool {
+  @number == other.number
+    and @customer_number() == other.customer_number()
+    and @till.latest_sale() == other.till.latest_sale()
+}
+
 // What she can do while a customer waits for change.
 pub type Move = call(cents: Int) | pick_up(Piece) | put_back(position: Int) | start_again
 
