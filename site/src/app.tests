@@ -1,4 +1,4 @@
-import test_tabs { css, open_tab, role }
+import test_tabs { css, open_tab, role, wait }
 import ./rules/samples { sale_of }
 import ./trainee { lay_down, move_on, on_mat, open_with, serve }
 
@@ -12,6 +12,19 @@ test "a sale can be made from the keyboard" {
   expect tab.is_visible("Spot on")
   tab.press("enter")
   expect tab.is_visible("Shift 1, customer 2 of 8") and on_mat(tab).is_empty()
+}
+
+test "the keyboard can find out what each icon button does" {
+  tab = open_tab("/")
+  tab.focus("In my head")
+  for name in ["Sound", "How to count back"] {
+    tab.press("tab")
+    wait(1s)
+    expect tab.is_focused(name) and tab.texts(role(:tooltip)) == [name]
+  }
+
+  // A browser shows a `title` only to the pointer.
+  expect tab.count(css("[title]")) == 0
 }
 
 test "the lesson's counts add up, and keys don't reach the drawer behind it" {
