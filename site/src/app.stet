@@ -1,4 +1,5 @@
 import widgets/dialog
+import widgets/tooltips
 import ./keys
 import ./session
 import ./views/cash_up { CashUp }
@@ -24,5 +25,6 @@ view Page() {
     <Noticeboard shift={session.shift} learner={session.learner} results={session.results}/>
     if @shows_help { <Help on.close={@shows_help = false}/> }
     <dialog.ConfirmDialog/>
+    <tooltips.Tooltips/>
   </div>
 }

@@ -20,7 +20,7 @@ test "the keyboard can find out what each icon button does" {
   for name in ["Sound", "How to count back"] {
     tab.press("tab")
     wait(1s)
-    expect tab.is_focused(name) and tab.texts(role(:tooltip)) == [name]
+    expect tab.is_focused(role(:button, name)) and tab.texts(role(:tooltip)) == [name]
   }
 
   // A browser shows a `title` only to the pointer.

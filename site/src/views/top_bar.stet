@@ -15,7 +15,7 @@ pub view TopBar(shift: Shift, on.help) {
       <button
         class="icon"
         aria-label="Sound"
-        title="Sound"
+        data-tip="Sound"
         aria-pressed={settings.has_sound}
         on.click={settings.set_sound(not settings.has_sound)}
       >
@@ -24,7 +24,7 @@ pub view TopBar(shift: Shift, on.help) {
       <button
         class="icon"
         aria-label="How to count back"
-        title="How to count back"
+        data-tip="How to count back"
         on.click={on.help()}
       >
         <Icon name={icons.circle_question_mark}/>
