@@ -84,7 +84,7 @@ test "a total that she called is still marked when she then loses count" {
 test "rounding the silver away earns no tick for crossing a dollar" {
   tab = open_with(sale_of([1797], [2000]))
   if each(true, false) { tab.click("$18.00") }
-  lay_down(tab, "$2")
+  lay_down(tab, each("$2", "20c 20c 20c 20c 20c $1"))
   tab.click("Hand it over")
   expect tab.texts(css(".standing")) == ["Shaky", "Not seen yet", "Not seen yet"]
 }
