@@ -163,10 +163,10 @@ pub fn Shift.hand_over(edit self, edit learner: Learner) {
 
   claim if old @stage() == :counting { marked_fairly(self, old learner, learner) }
 
-  // Only change that has silver in it can earn a tick for crossing a dollar.
+  // Only a count that set out from between two dollars can earn a tick for crossing one.
   claim if learner.recent(:dollar) != (old learner).recent(:dollar)
       and learner.recent(:dollar).last() == :clean {
-    any piece in old @till.mat { piece.is_silver() }
+    worth(old @till.mat) % 100 != 0
   }
 
   if @stage() != :counting { return }
