@@ -79,7 +79,7 @@ pub fn Reading.mark(self, skill: Skill, served: Served, calls: Calls) -> Mark? {
   if @wobbles.any(slip => slip.skill == skill) { return :wobble }
 
   // A false start can fall on a whole dollar, which leaves her none to cross.
-  if skill == :dollar and not served.given.any(piece => piece.is_silver()) { return none }
+  if skill == :dollar and worth(served.given) % dollar == 0 { return none }
 
   // A count that went astray, or that leaves the skill in doubt, earns credit only for what she
   // called.
