@@ -154,8 +154,8 @@ fn explain(sale: Sale, attempt: Count, is_finished: Bool = true) -> List<Slip> {
   claim if attempt.calls.could_be_asked_of(sale) { could_happen_in(sale, result) }
 
   counted = worth(attempt.pile)
-  start = possible_starts(sale, attempt.calls)
-      .min_by(it => { it.doubt(sale, counted, is_finished: is_finished) })
+  starts = possible_starts(sale, attempt.calls)
+  start = starts.min_by(it => it.doubt(sale, counted, is_finished: is_finished))
     else panic("there's always a start")
 
   was_crossing = sale.crosses_dollar() and counted > 0
