@@ -16,8 +16,12 @@ pub fn open_with(sale: Sale) -> BrowserTab {
   till.open_sale([sale], [])
   visit = `{"customer": "dazza", "plan": {"skill": "rounding", "reason": "first_look"}}`
   shift = `{"number": 1, "till": ` + json.encode(till) + `, "visit": ` + visit + `}`
+  open_saved(`{"shift": ` + shift + `}`)
+}
+
+pub fn open_saved(progress: Str) -> BrowserTab {
   tab = open_blank_tab()
-  tab.store(:local, drill_key, `{"shift": ` + shift + `}`)
+  tab.store(:local, drill_key, progress)
   tab.visit("/")
   tab
 }
