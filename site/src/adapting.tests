@@ -14,9 +14,12 @@ test "a new trainee is told what the float lacks" {
 
 test "a stumble on rounding brings another total to round" {
   tab = open_with(sale_of([1783], [2000]))
-  _ = serve(tab, too_much: 5)
+  if each(false, true) { tab.click("$17.80") }
+  lay_down(tab, "20c $2")
+  tab.click("Hand it over")
+  expect tab.is_visible("5c too much")
   move_on(tab)
-  expect tab.texts(css(".standing")) == ["Shaky", "Getting there", "Not seen yet"]
+  expect tab.texts(css(".standing")) == ["Shaky", "Not seen yet", "Not seen yet"]
   expect tab.is_visible("You stumbled on rounding, so here’s another go.")
   expect amounts(tab, ".docket .total dd")[0] % 5 != 0
   expect (tab.count(css(".pips .wrong")), tab.count(css(".pips .right"))) == (1, 0)

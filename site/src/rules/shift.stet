@@ -8,6 +8,7 @@ import ./floats { float_for }
 import ./learner { Learner, Plan }
 import ./money { Piece, worth }
 import ./proposals { propose_sales }
+import ./sale { Sale }
 import ./skills { Skill }
 import ./slips { Reading, read_count }
 import ./till { Till, handed_over, only_moved_pieces }
@@ -169,6 +170,15 @@ pub fn Shift.hand_over(edit self, edit learner: Learner) {
     worth(old @till.mat) % 100 != 0
   }
 
+  // Wrong change earns no tick, except for a figure that she picked.
+  claim if old @till.sale is some(sale) and worth(old @till.mat) != sale.change {
+    every skill: Skill {
+      learner.recent(skill) == (old learner).recent(skill)
+        or learner.recent(skill).last() != :clean
+        or picked_rightly(skill, sale, old @visit.calls)
+    }
+  }
+
   if @stage() != :counting { return }
   served = @till.hand_over()
   @visit.reading = read_count(served, @visit.calls, @abandoned)
@@ -178,6 +188,13 @@ pub fn Shift.hand_over(edit self, edit learner: Learner) {
       learner.record(skill, mark)
     }
   }
+}
+
+// Extra coins come off her own cash total, so a slip in rounding isn't held against them too.
+spec fn picked_rightly(skill: Skill, sale: Sale, calls: Calls) -> Bool {
+  if skill == :rounding { return calls.total == sale.due }
+  total = calls.cash_total(sale) else return false
+  skill == :extra and calls.start is some(start) and total - start == worth(sale.extra)
 }
 
 // The sale that has just finished has a stumble exactly if its change was wrong. Each skill that

@@ -78,28 +78,15 @@ pub fn Reading.mark(self, skill: Skill, served: Served, calls: Calls) -> Mark? {
   if @stumbles.any(slip => slip.skill == skill) { return :stumble }
   if @wobbles.any(slip => slip.skill == skill) { return :wobble }
 
-  // A false start can fall on a whole dollar, which leaves her none to cross.
-  if skill == :dollar and worth(served.given) % dollar == 0 { return none }
-
-  // A count that went astray, or that leaves the skill in doubt, earns credit only for what she
-  // called.
-  was_called = match skill {
-    :rounding => calls.total is not none
-    :extra => calls.start is not none
+  // Wrong change earns credit only for a figure that she picked, and never for a guess at one.
+  was_picked = match skill {
+    :rounding => calls.total == served.sale.due
+    :extra => calls.cash_total(served.sale) is some(total)
+      and calls.start == total - worth(served.sale.extra)
     :dollar => false
   }
 
-  went_astray = @stumbles.has(:lost_count) or @stumbles.has(:missed_dollar)
-  if was_called or not (went_astray or is_in_doubt(skill, served, calls)) { :clean } else { none }
-}
-
-// Whether a slip on the skill explains her wrong change as well as anything does.
-fn is_in_doubt(skill: Skill, served: Served, calls: Calls) -> Bool {
-  if served.is_right() { return false }
-  (sale, counted) = (served.sale, worth(served.given))
-  starts = possible_starts(sale, calls)
-  least = starts.map(it => it.doubt(sale, counted)).min()
-  starts.any(it => it.doubt(sale, counted) == least and it.slips.any(slip => slip.skill == skill))
+  if served.is_right() or was_picked { :clean } else { none }
 }
 
 fn caught_slips(served: Served, attempt: Count) -> List<Slip> {

@@ -141,7 +141,7 @@ fn marks(sale: Sale, given: [Int], calls: Calls = Calls {}) -> List<Mark?> {
 
 test "a skill is marked only when the count showed something about it" {
   expect marks(odd_cents(), [5, 10, 200]) == [:clean, :clean, none]
-  expect marks(odd_cents(), [20, 200]) == [:stumble, :clean, none]
+  expect marks(odd_cents(), [20, 200]) == [:stumble, none, none]
   expect marks(odd_cents(), [5, 10, 200], calls: Calls { total: 1780 }) == [:wobble, :clean, none]
   expect marks(odd_cents(), [50]) == [none, :stumble, none]
   expect marks(odd_cents(), [50], calls: Calls { total: 1785 }) == [:clean, :stumble, none]
@@ -155,6 +155,19 @@ test "a skill gets no tick when it's as likely as another to have been the slip"
   given = [5, 20, 20, 50, 200]
   expect marks(sale, given) == [none, none, :stumble]
   expect marks(sale, given, calls: Calls { total: 1705 }) == [:clean, none, :stumble]
+}
+
+test "wrong change earns a tick only for a figure that she picked" {
+  // The change is $3, and each of these counts falls 5c short.
+  sale = sale_of([1721], [2000], extra: [20])
+  given = [5, 20, 20, 50, 200]
+  expect marks(sale, given) == [:stumble, none, none]
+  expect marks(sale, given, calls: Calls { total: 1725 }) == [:stumble, none, none]
+  expect marks(sale, given, calls: Calls { total: 1725, start: 1705 }) == [:stumble, none, :clean]
+  expect marks(sale, given, calls: Calls { total: 1720, start: 1700 }) == [:clean, none, :clean]
+
+  // Her silver suggests that she rounded well, but that's a guess.
+  expect marks(odd_cents(), [5, 10, 100]) == [none, :stumble, none]
 }
 
 test "wrong change always gets an explanation" (given: List<Piece>) {
