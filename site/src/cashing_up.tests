@@ -1,4 +1,4 @@
-import test_tabs { css, open_tab }
+import test_tabs { BrowserTab, css, open_tab }
 import ./rules/samples { sale_of }
 import ./trainee { amounts, cash_due, move_on, open_with, serve }
 
@@ -72,4 +72,29 @@ test "a perfect shift balances, and the next has a fresh float with another shor
   tab.click("Start shift 2")
   expect tab.texts(css(".coins .stock"))
     == ["9 left", "none left", "9 left", "5 left", "8 left", "8 left"]
+}
+
+fn work_shift(tab: BrowserTab, mistakes: [Int]) {
+  for too_much in mistakes {
+    expect serve(tab, too_much: too_much) == too_much
+    move_on(tab)
+  }
+}
+
+fn open_after_two_clean_shifts() -> BrowserTab {
+  tab = open_tab("/")
+  for next in [2, 3] {
+    work_shift(tab, [0; 8])
+    tab.click("Start shift {next}")
+  }
+
+  expect tab.texts(css(".standing")).all(it => it == "Solid")
+  tab
+}
+
+test "a shift of lost counts brings more practice, and no praise" {
+  tab = open_after_two_clean_shifts()
+  work_shift(tab, [1000; 8])
+  expect tab.is_visible("The drawer is $80.00 short")
+  expect tab.texts(css(".outlook")) == ["Next shift, expect more practice with keeping count."]
 }
