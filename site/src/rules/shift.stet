@@ -170,6 +170,11 @@ pub fn Shift.hand_over(edit self, edit learner: Learner) {
     worth(old @till.mat) % 100 != 0
   }
 
+  // Wrong change always leaves something to try again.
+  claim if old @till.sale is some(sale) and worth(old @till.mat) != sale.change {
+    any skill in Skill.all { learner.last_stumbled_on(skill) }
+  }
+
   // Wrong change earns no tick, except for a figure that she picked.
   claim if old @till.sale is some(sale) and worth(old @till.mat) != sale.change {
     every skill: Skill {
