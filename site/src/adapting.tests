@@ -1,13 +1,15 @@
 import test_tabs { css, open_tab }
 import ./rules/samples { sale_of }
-import ./trainee { amounts, cash_due, lay_down, move_on, open_with, serve }
+import ./trainee { amounts, cash_due, change_owed, lay_down, marks, move_on, open_with, serve }
 
 with test_tabs
 
 test "a new trainee is told what the float lacks" {
   tab = open_tab("/")
   expect tab.texts(css(".boss b")) == ["no 50c coins", "hardly any $2 coins"]
-  expect tab.texts(css(".standing")) == ["Not seen yet", "Not seen yet", "Not seen yet"]
+  expect tab.texts(css(".skill h3"))
+    == ["Rounding", "Crossing a dollar", "Extra coins", "Keeping count"]
+  expect tab.texts(css(".standing")) == List.filled(4, "Not seen yet")
   expect tab.is_visible("Shift 1, customer 1 of 8")
   expect tab.is_visible("Let’s see how you go with rounding.")
 }
@@ -19,7 +21,7 @@ test "a stumble on rounding brings another total to round" {
   tab.click("Hand it over")
   expect tab.is_visible("5c too much")
   move_on(tab)
-  expect tab.texts(css(".standing")) == ["Shaky", "Not seen yet", "Not seen yet"]
+  expect tab.texts(css(".standing")) == ["Shaky", "Not seen yet", "Not seen yet", "Not seen yet"]
   expect tab.is_visible("You stumbled on rounding, so here’s another go.")
   expect amounts(tab, ".docket .total dd")[0] % 5 != 0
   expect (tab.count(css(".pips .wrong")), tab.count(css(".pips .right"))) == (1, 0)
@@ -50,15 +52,16 @@ test "overlooking one of two extra coins is a stumble on extra coins" {
   expect tab.is_visible("You stumbled on extra coins, so here’s another go.")
 }
 
-test "losing count marks no skill, and doesn't bring another customer like that" {
+test "losing count is a stumble, and brings another long count" {
   tab = open_with(sale_of([1285], [5000]))
   lay_down(tab, "5c 10c $2 $5 $20")
   tab.click("Hand it over")
   expect tab.is_visible("$10 too little") and tab.texts(css(".stumble b")) == ["Keeping count"]
   expect tab.texts(css(".stumble p")) == ["Keep counting until you reach $50, and go no further."]
-  expect tab.count(css(".marks [role=img]")) == 0 and tab.count(css(".pips .wrong")) == 1
+  expect marks(tab) == ["count stumble"] and tab.count(css(".pips .wrong")) == 1
   move_on(tab)
-  expect tab.is_visible("Let’s see how you go with rounding.")
+  expect tab.is_visible("You stumbled on keeping count, so here’s another go.")
+  expect change_owed(tab) >= 500
   for _ in 0..7 {
     _ = serve(tab)
     move_on(tab)
@@ -68,20 +71,41 @@ test "losing count marks no skill, and doesn't bring another customer like that"
   expect tab.texts(css("tbody :is(th, td)"))[5..7] == ["Keeping count", "+$10.00"]
 }
 
-test "a total that she called is still marked when she then loses count" {
-  (call, mark, outlook) = each(
-    ("$12.85", "clean", "Let’s see how you go with crossing a dollar."),
-    ("$12.80", "stumble", "You stumbled on rounding, so here’s another go."),
-  )
+test "the right total still earns its tick when she then loses count" {
   tab = open_with(sale_of([1283], [5000]))
-  tab.click(call)
-  lay_down(tab, if mark == "clean" { "5c 10c $2 $5 $20" } else { "20c $2 $5 $20" })
+  tab.click("$12.85")
+  lay_down(tab, "5c 10c $2 $5 $20")
   tab.click("Hand it over")
-  expect tab.texts(css(".stumble b")).last() == "Keeping count"
-  expect tab.count(css(".marks [role=img]")) == 1
-  expect tab.count(css("#skill-rounding .mark-{mark}")) == 1
+  expect tab.is_visible("$10 too little") and tab.texts(css(".stumble b")) == ["Keeping count"]
+  expect marks(tab) == ["rounding clean", "count stumble"]
   move_on(tab)
-  expect tab.is_visible(outlook)
+  expect tab.is_visible("You stumbled on keeping count, so here’s another go.")
+  expect change_owed(tab) >= 500
+}
+
+test "a wrong total and a lost count are both stumbles, and either is tried next" {
+  tab = open_with(sale_of([1283], [5000]))
+  tab.click("$12.80")
+  lay_down(tab, "20c $2 $5 $20")
+  tab.click("Hand it over")
+  expect tab.texts(css(".stumble b")) == ["Rounding", "Keeping count"]
+  expect marks(tab) == ["rounding stumble", "count stumble"]
+  move_on(tab)
+  expect ["rounding", "keeping count"].any(
+    it => tab.is_visible("You stumbled on {it}, so here’s another go.")
+  )
+}
+
+test "keeping count is ticked from $5 of change, but can be stumbled on with less" {
+  (total, pile, verdict, mark) = each(
+    (1500, "$2 $2 $1", "Spot on", "count clean"),
+    (1505, "5c 10c 20c 20c 20c 20c $2 $2", "Spot on", "dollar clean"),
+    (1800, "$1", "$1 too little", "count stumble"),
+  )
+  tab = open_with(sale_of([total], [2000]))
+  lay_down(tab, pile)
+  tab.click("Hand it over")
+  expect tab.is_visible(verdict) and marks(tab) == [mark]
 }
 
 test "rounding the silver away earns no tick for crossing a dollar" {
@@ -89,7 +113,7 @@ test "rounding the silver away earns no tick for crossing a dollar" {
   if each(true, false) { tab.click("$18.00") }
   lay_down(tab, each("$2", "20c 20c 20c 20c 20c $1"))
   tab.click("Hand it over")
-  expect tab.texts(css(".standing")) == ["Shaky", "Not seen yet", "Not seen yet"]
+  expect tab.texts(css(".standing")) == ["Shaky", "Not seen yet", "Not seen yet", "Not seen yet"]
 }
 
 test "a call that she takes back is marked as a wobble" {

@@ -44,7 +44,7 @@ test "a new trainee starts afresh, but only once that's confirmed" {
   tab.click("How to count back")
   tab.click("New trainee…")
   tab.click("Cancel")
-  expect tab.count(css(".mark-clean")) == 2
+  expect tab.count(css(".mark-clean")) == 3
   tab.click("New trainee…")
   tab.click("Clear it all")
   expect tab.is_visible("Shift 1, customer 1 of 8") and tab.count(css(".mark-clean")) == 0

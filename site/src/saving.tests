@@ -14,7 +14,7 @@ test "progress from when there were three skills opens as it was" {
   expect tab.texts(css(".notes .stock")) == ["1 left", "5 left", "3 left", "none left", "1 left"]
   expect tab.texts(css(".coins .stock"))
     == ["8 left", "none left", "8 left", "5 left", "9 left", "8 left"]
-  expect tab.texts(css(".standing")) == ["Solid", "Solid", "Getting there"]
+  expect tab.texts(css(".standing")) == ["Solid", "Solid", "Getting there", "Not seen yet"]
   expect (tab.count(css(".mark-clean")), tab.count(css(".mark-stumble"))) == (10, 1)
   expect tab.texts(css(".earlier li")) == ["6 of 8 right, $10.05 short"]
 }

@@ -5,6 +5,7 @@ import ./rules/change { find_change }
 import ./rules/floats { float_for }
 import ./rules/money { Piece }
 import ./rules/sale { Sale }
+import ./rules/skills { Mark, Skill }
 import ./rules/till { Till }
 
 pub const drill_key = "counting-back.drill"
@@ -34,6 +35,19 @@ pub fn figures(tab: BrowserTab) -> List<Text> { tab.texts(css(".mat .figure")) }
 
 pub fn on_mat(tab: BrowserTab) -> List<Text> { tab.texts(css(".mat .cash")) }
 
+// Every mark on the noticeboard, such as "rounding clean", by skill and then by kind.
+pub fn marks(tab: BrowserTab) -> List<Text> {
+  var shown = List<Text>()
+  for skill in Skill.all {
+    for mark in Mark.all {
+      times = tab.count(css("#skill-{skill.name} .mark-{mark.name}"))
+      shown += List.filled(times, "{skill.name} {mark.name}")
+    }
+  }
+
+  shown
+}
+
 // Reads an amount such as "35c", "$2", "$12.05" or "−$0.05".
 pub fn cents_in(amount: Str) -> Int {
   digits = amount.bytes.filter(byte => byte.is_digit()).utf8_lossy()
@@ -52,10 +66,12 @@ pub fn cash_due(tab: BrowserTab) -> Int {
   total + [0, -1, -2, 2, 1][total % 5]
 }
 
+pub fn change_owed(tab: BrowserTab) -> Int { amounts(tab, ".payment strong").sum() - cash_due(tab) }
+
 // Hands over the right change and `too_much` more, or the right change if the drawer can't make
 // that. Returns how much too much was given.
 pub fn serve(tab: BrowserTab, too_much: Int = 0) -> Int {
-  owed = amounts(tab, ".payment strong").sum() - cash_due(tab)
+  owed = change_owed(tab)
   drawer = Piece.all.flat_map(piece => List.filled(stock(tab, piece), piece))
   right = find_change(owed, drawer) else panic("the drawer can't change this sale")
   pile = find_change(owed + too_much, drawer) else right

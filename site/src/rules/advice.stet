@@ -46,7 +46,7 @@ pub fn working(sale: Sale) -> Text {
   "{dollars(sale.paid())} paid − {dollars(sale.due)} in cash = {dollars(sale.change)} change"
 }
 
-pub fn topic(slip: Slip) -> Text { slip.skill?.title else "Keeping count" }
+pub fn topic(slip: Slip) -> Text { slip.skill.title }
 
 pub fn advice(slip: Slip, sale: Sale) -> Text {
   extra = spoken(worth(sale.extra))

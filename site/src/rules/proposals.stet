@@ -10,6 +10,7 @@ import ./skills { Skill }
 const sales_proposed = 120
 const most_extra_coins = 3
 const comfortable_handful = 7
+const hard_count = 20 * dollar
 
 // The sale that suits the plan best comes first.
 pub fn propose_sales(customer: Customer, plan: Plan, drawer: [Piece], edit rng: Rng) -> List<Sale> {
@@ -36,6 +37,7 @@ pub fn is_hard(sale: Sale, skill: Skill, drawer: [Piece]) -> Bool {
     :rounding => sale.rounded_by_line() != sale.due or sale.due / dollar > sale.total() / dollar
     :dollar => sale.needs_rounding() and not is_within(fewest_pieces(sale.change), drawer)
     :extra => sale.needs_rounding() or sale.extra.size > 1
+    :count => sale.change >= hard_count
   }
 }
 

@@ -2,7 +2,7 @@ import ./samples { pieces, sale_of }
 
 test "the first proposal tests the planned skill, and is gentle for a second try" {
   var rng = random.new(7)
-  plan = Plan { skill: Skill.all[each(0..3)], reason: :second_try }
+  plan = Plan { skill: Skill.all[each(0..4)], reason: :second_try }
   for customer in Customer.all {
     sale = propose_sales(customer, plan, [], edit rng)[0]
     expect plan.skill.is_tested_by(sale) and not is_hard(sale, plan.skill, [])
@@ -11,7 +11,7 @@ test "the first proposal tests the planned skill, and is gentle for a second try
 
 test "a stretch is hard" {
   var rng = random.new(7)
-  plan = Plan { skill: Skill.all[each(0..3)], reason: :stretch }
+  plan = Plan { skill: Skill.all[each(0..4)], reason: :stretch }
   sale = propose_sales(:kirra, plan, [], edit rng)[0]
   expect plan.skill.is_tested_by(sale) and is_hard(sale, plan.skill, [])
 }
@@ -24,6 +24,8 @@ test "what makes a sale hard" {
   expect not is_hard(sale_of([1981], [2000]), :dollar, pieces([20]))
   expect is_hard(sale_of([1720], [2000], extra: [200, 20]), :extra, [])
   expect not is_hard(sale_of([1720], [2000], extra: [20]), :extra, [])
+  expect is_hard(sale_of([3000], [5000]), :count, [])
+  expect not is_hard(sale_of([3005], [5000]), :count, [])
 }
 
 test "extra coins always even the change up, and no note is needless" {

@@ -11,7 +11,7 @@ import ./proposals { propose_sales }
 import ./sale { Sale }
 import ./skills { Skill }
 import ./slips { Reading, read_count }
-import ./till { Till, handed_over, only_moved_pieces }
+import ./till { Served, Till, handed_over, only_moved_pieces }
 
 pub const customers_a_shift = 8
 
@@ -170,6 +170,15 @@ pub fn Shift.hand_over(edit self, edit learner: Learner) {
     worth(old @till.mat) % 100 != 0
   }
 
+  // Right change earns a tick for keeping count if it's $5 or more, and otherwise no mark for that.
+  claim if old @till.sale is some(sale) and worth(old @till.mat) == sale.change {
+    if sale.change >= 500 {
+      learner.recent(:count).last() == :clean
+    } else {
+      learner.recent(:count) == (old learner).recent(:count)
+    }
+  }
+
   // Wrong change always leaves something to try again.
   claim if old @till.sale is some(sale) and worth(old @till.mat) != sale.change {
     any skill in Skill.all { learner.last_stumbled_on(skill) }
@@ -188,10 +197,20 @@ pub fn Shift.hand_over(edit self, edit learner: Learner) {
   served = @till.hand_over()
   @visit.reading = read_count(served, @visit.calls, @abandoned)
   (@abandoned, @is_backing_up) = ([], false)
-  for skill in Skill.all {
-    if @visit.reading.mark(skill, served, @visit.calls) is some(mark) {
-      learner.record(skill, mark)
+  record_marks(edit learner, @visit, served)
+  prove if @visit.reading.stumbles.first() is some(slip) { learner.last_stumbled_on(slip.skill) }
+}
+
+fn record_marks(edit learner: Learner, visit: Visit, served: Served) {
+  claim every skill: Skill {
+    match visit.reading.mark(skill, served, visit.calls) {
+      some(mark) => learner.recent(skill).last() == mark
+      none => learner.recent(skill) == (old learner).recent(skill)
     }
+  }
+
+  for skill in Skill.all {
+    if visit.reading.mark(skill, served, visit.calls) is some(mark) { learner.record(skill, mark) }
   }
 }
 
@@ -210,7 +229,7 @@ pub spec fn marked_fairly(shift: Shift, before: Learner, after: Learner) -> Bool
   reading.stumbles.is_empty() == (worth(served.given) == served.sale.change)
     and every skill: Skill {
       if reading.stumbled_on(skill) {
-        after.last_stumbled_on(skill) and skill.is_needed_for(served.sale)
+        after.last_stumbled_on(skill) and (skill == :count or skill.is_needed_for(served.sale))
       } else {
         after.recent(skill) == before.recent(skill) or not after.last_stumbled_on(skill)
       }

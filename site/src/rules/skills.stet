@@ -1,12 +1,16 @@
-// The three things that the drill watches.
+// The four things that the drill watches.
 import json { Json }
-import ./money { worth }
+import ./money { dollar, worth }
 import ./sale { Sale }
+
+// Any less change than this is too short a count to show that she can keep it.
+const long_count = 5 * dollar
 
 pub table Skill | title: Str {
   rounding      | "Rounding"
   dollar        | "Crossing a dollar"
   extra         | "Extra coins"
+  count         | "Keeping count"
 }
 
 pub Skill is Json
@@ -16,6 +20,7 @@ pub spec fn Skill.is_needed_for(self, sale: Sale) -> Bool {
     :rounding => sale.lines.sum(line => line.price) % 5 != 0
     :dollar => (worth(sale.tendered) + worth(sale.extra) - sale.due) % 100 != 0
     :extra => sale.extra.size > 0
+    :count => worth(sale.tendered) + worth(sale.extra) - sale.due >= 500
   }
 }
 
@@ -26,6 +31,7 @@ pub fn Skill.is_tested_by(self, sale: Sale) -> Bool {
     :rounding => sale.needs_rounding()
     :dollar => sale.crosses_dollar()
     :extra => sale.has_extra()
+    :count => sale.change >= long_count
   }
 }
 

@@ -9,7 +9,7 @@ import ./sale { Sale }
 import ./skills { Mark, Skill }
 import ./till { Served }
 
-pub table Slip               | skill: Skill? {
+pub table Slip               | skill: Skill {
   misrounded(to: Int)        | :rounding
   rounded_each_line(to: Int) | :rounding
   extra_ignored              | :extra
@@ -18,7 +18,7 @@ pub table Slip               | skill: Skill? {
   missed_dollar              | :dollar
   stepped_over_dollar        | :dollar
   dollar_out                 | :dollar
-  lost_count                 | none
+  lost_count                 | :count
 }
 
 pub Slip is Json
@@ -38,8 +38,11 @@ pub fn read_count(served: Served, calls: Calls, abandoned: [Count]) -> Reading {
   // Wrong change is never passed off as a clean count.
   claim if not served.is_right() { not result.stumbles.is_empty() }
 
-  // She isn't blamed for a skill that the sale didn't call for.
+  // She can lose count in any sale, but isn't blamed for another skill that it didn't call for.
   claim if calls.could_be_asked_of(served.sale) { could_happen_in(served.sale, result.stumbles) }
+
+  // Keeping count has no wobbles.
+  claim not result.wobbles.has(:lost_count)
 
   var reading = Reading {}
   var harmless = abandoned.flat_map(attempt => caught_slips(served, attempt))
@@ -52,30 +55,28 @@ pub fn read_count(served: Served, calls: Calls, abandoned: [Count]) -> Reading {
 
   // One remark on each skill is enough.
   for slip in harmless {
-    if not reading.mentions(slip.skill) { reading.wobbles.push(slip) }
+    if slip != :lost_count and not reading.mentions(slip.skill) { reading.wobbles.push(slip) }
   }
 
   reading
 }
 
 spec fn could_happen_in(sale: Sale, slips: [Slip]) -> Bool {
-  every slip in slips {
-    if slip.skill is some(skill) { skill.is_needed_for(sale) }
-  }
+  every slip in slips { slip == :lost_count or slip.skill.is_needed_for(sale) }
 }
 
 pub spec fn Reading.stumbled_on(self, skill: Skill) -> Bool {
   any slip in @stumbles { slip.skill == skill }
 }
 
-fn Reading.mentions(self, skill: Skill?) -> Bool {
+fn Reading.mentions(self, skill: Skill) -> Bool {
   (@stumbles + @wobbles).any(slip => slip.skill == skill)
 }
 
 // This is none if the sale showed nothing about the skill.
 pub fn Reading.mark(self, skill: Skill, served: Served, calls: Calls) -> Mark? {
-  if not skill.is_tested_by(served.sale) { return none }
   if @stumbles.any(slip => slip.skill == skill) { return :stumble }
+  if not skill.is_tested_by(served.sale) { return none }
   if @wobbles.any(slip => slip.skill == skill) { return :wobble }
 
   // Wrong change earns credit only for a figure that she picked, and never for a guess at one.
@@ -83,7 +84,7 @@ pub fn Reading.mark(self, skill: Skill, served: Served, calls: Calls) -> Mark? {
     :rounding => calls.total == served.sale.due
     :extra => calls.cash_total(served.sale) is some(total)
       and calls.start == total - worth(served.sale.extra)
-    :dollar => false
+    :dollar | :count => false
   }
 
   if served.is_right() or was_picked { :clean } else { none }
@@ -91,7 +92,7 @@ pub fn Reading.mark(self, skill: Skill, served: Served, calls: Calls) -> Mark? {
 
 fn caught_slips(served: Served, attempt: Count) -> List<Slip> {
   if had_gone_wrong(served, attempt.pile) {
-    explain(served.sale, attempt, is_finished: false).filter(slip => slip != :lost_count)
+    explain(served.sale, attempt, is_finished: false)
   } else {
     called_slips(served.sale, attempt.calls)
   }

@@ -140,34 +140,43 @@ fn marks(sale: Sale, given: [Int], calls: Calls = Calls {}) -> List<Mark?> {
 }
 
 test "a skill is marked only when the count showed something about it" {
-  expect marks(odd_cents(), [5, 10, 200]) == [:clean, :clean, none]
-  expect marks(odd_cents(), [20, 200]) == [:stumble, none, none]
-  expect marks(odd_cents(), [5, 10, 200], calls: Calls { total: 1780 }) == [:wobble, :clean, none]
-  expect marks(odd_cents(), [50]) == [none, :stumble, none]
-  expect marks(odd_cents(), [50], calls: Calls { total: 1785 }) == [:clean, :stumble, none]
-  expect marks(with_extra(), []) == [none, none, none]
-  expect marks(with_extra(), [], calls: Calls { start: 1700 }) == [none, none, :clean]
+  expect marks(odd_cents(), [5, 10, 200]) == [:clean, :clean, none, none]
+  expect marks(odd_cents(), [20, 200]) == [:stumble, none, none, none]
+  expect marks(odd_cents(), [5, 10, 200], calls: Calls { total: 1780 })
+    == [:wobble, :clean, none, none]
+  expect marks(odd_cents(), [50]) == [none, :stumble, none, none]
+  expect marks(odd_cents(), [50], calls: Calls { total: 1785 }) == [:clean, :stumble, none, none]
+  expect marks(with_extra(), []) == [none, none, none, :stumble]
+  expect marks(with_extra(), [], calls: Calls { start: 1700 }) == [none, none, :clean, :stumble]
 }
 
 test "a skill gets no tick when it's as likely as another to have been the slip" {
   // Rounding up to $17.10 gives $2.95, and so does leaving out the 5c.
   sale = sale_of([1706], [2000], extra: [5])
   given = [5, 20, 20, 50, 200]
-  expect marks(sale, given) == [none, none, :stumble]
-  expect marks(sale, given, calls: Calls { total: 1705 }) == [:clean, none, :stumble]
+  expect marks(sale, given) == [none, none, :stumble, none]
+  expect marks(sale, given, calls: Calls { total: 1705 }) == [:clean, none, :stumble, none]
 }
 
 test "wrong change earns a tick only for a figure that she picked" {
   // The change is $3, and each of these counts falls 5c short.
   sale = sale_of([1721], [2000], extra: [20])
   given = [5, 20, 20, 50, 200]
-  expect marks(sale, given) == [:stumble, none, none]
-  expect marks(sale, given, calls: Calls { total: 1725 }) == [:stumble, none, none]
-  expect marks(sale, given, calls: Calls { total: 1725, start: 1705 }) == [:stumble, none, :clean]
-  expect marks(sale, given, calls: Calls { total: 1720, start: 1700 }) == [:clean, none, :clean]
+  expect marks(sale, given) == [:stumble, none, none, none]
+  expect marks(sale, given, calls: Calls { total: 1725 }) == [:stumble, none, none, none]
+  expect marks(sale, given, calls: Calls { total: 1725, start: 1705 })
+    == [:stumble, none, :clean, none]
+  expect marks(sale, given, calls: Calls { total: 1720, start: 1700 })
+    == [:clean, none, :clean, :stumble]
 
   // Her silver suggests that she rounded well, but that's a guess.
-  expect marks(odd_cents(), [5, 10, 100]) == [none, :stumble, none]
+  expect marks(odd_cents(), [5, 10, 100]) == [none, :stumble, none, none]
+}
+
+test "keeping count has no wobbles" {
+  served = serve(sale_of([1500], [2000]), [500])
+  reading = read_count(served, Calls {}, [Count { calls: Calls {}, pile: pieces([1000]) }])
+  expect reading == Reading {} and reading.mark(:count, served, Calls {}) == :clean
 }
 
 test "wrong change always gets an explanation" (given: List<Piece>) {
@@ -231,7 +240,7 @@ test "a slip is put down to its own skill, or to one that gives the same change"
     slips = single_slips(sale)
     for (_, given) in slips {
       blamed = stumbles(sale, in_cents(given))
-      expect blamed.size == 1 and blamed[0].skill is some(skill) and slips.has((skill, given))
+      expect blamed.size == 1 and slips.has((blamed[0].skill, given))
     }
   }
 }

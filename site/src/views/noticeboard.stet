@@ -25,7 +25,7 @@ fn outlook(shift: Shift, learner: Learner) -> Text? {
   if shift.stage() != :cashed_up { return why_chosen(shift.visit.plan, try shift.till.sale) }
   skill = learner.weakest() else {
     next_step = if settings.counts_aloud { "Now try it in your head." } else { "Keep it up." }
-    return "All three are solid. {next_step}"
+    return "All four are solid. {next_step}"
   }
 
   "Next shift, expect more practice with {skill.title.lower_ascii()}."
