@@ -98,3 +98,19 @@ test "a shift of lost counts brings more practice, and no praise" {
   expect tab.is_visible("The drawer is $80.00 short")
   expect tab.texts(css(".outlook")) == ["Next shift, expect more practice with keeping count."]
 }
+
+test "she isn't praised for a shift with early slips, even if she's solid again by its end" {
+  tab = open_after_two_clean_shifts()
+  work_shift(tab, [1000, -1000, 0, 0, 0, 0, 0, 0])
+  expect tab.is_visible("The drawer is balanced")
+  expect tab.texts(css(".standing")) == List.filled(4, "Solid")
+  expect tab.texts(css(".outlook")) == ["Next shift, aim for eight out of eight."]
+}
+
+test "a clean shift with all four solid is praised" {
+  tab = open_after_two_clean_shifts()
+  work_shift(tab, [0; 8])
+  expect tab.texts(css(".outlook")) == ["All four are solid. Now try it in your head."]
+  tab.click("In my head")
+  expect tab.texts(css(".outlook")) == ["All four are solid. Keep it up."]
+}
