@@ -1,7 +1,8 @@
 // What the trainee is told about her sales and shifts.
-import ./learner { Plan }
+import ./learner { Learner, Plan }
 import ./money { dollar, dollars, spoken, worth }
 import ./sale { Sale }
+import ./skills { Skill }
 import ./slips { Slip }
 import ./till { Served, Till }
 
@@ -39,6 +40,21 @@ pub fn closing_remark(till: Till) -> Text {
   if till.discrepancy() == 0 { return "{tally}, and the mistakes happened to cancel out." }
   if till.discrepancy() < 0 { return "{tally}. On balance, the roadhouse paid for it." }
   "{tally}. That extra money isn’t ours."
+}
+
+// What she's told to work on when a shift closes.
+pub fn next_step(till: Till, learner: Learner, counts_aloud: Bool) -> Text {
+  spec is_solid = every skill in Skill.all { learner.standing(skill) == :solid }
+  spec was_faultless = every served in till.served { worth(served.given) == served.sale.change }
+  claim result.starts_with("All four are solid") == (is_solid and was_faultless)
+  claim (result == "Next shift, aim for eight out of eight.") == (is_solid and not was_faultless)
+
+  if learner.weakest() is some(skill) {
+    return "Next shift, expect more practice with {skill.title.lower_ascii()}."
+  }
+
+  challenge = if counts_aloud { "Now try it in your head." } else { "Keep it up." }
+  "All four are solid. {challenge}"
 }
 
 // The sum behind the count.

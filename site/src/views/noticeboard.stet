@@ -1,6 +1,6 @@
 // What's pinned up beside the till: the boss's note, and how the trainee is going.
 import icons { Icon }
-import ../rules/advice { balance, why_chosen }
+import ../rules/advice { balance, next_step, why_chosen }
 import ../rules/drill { ShiftResult }
 import ../rules/floats { float_for }
 import ../rules/learner { Learner, marks_kept }
@@ -23,12 +23,7 @@ pub view Noticeboard(shift: Shift, learner: Learner, results: [ShiftResult]) {
 
 fn outlook(shift: Shift, learner: Learner) -> Text? {
   if shift.stage() != :cashed_up { return why_chosen(shift.visit.plan, try shift.till.sale) }
-  skill = learner.weakest() else {
-    next_step = if settings.counts_aloud { "Now try it in your head." } else { "Keep it up." }
-    return "All four are solid. {next_step}"
-  }
-
-  "Next shift, expect more practice with {skill.title.lower_ascii()}."
+  next_step(shift.till, learner, settings.counts_aloud)
 }
 
 fn plural(piece: Piece) -> Text {
