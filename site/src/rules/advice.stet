@@ -53,6 +53,7 @@ pub fn next_step(till: Till, learner: Learner, counts_aloud: Bool) -> Text {
     return "Next shift, expect more practice with {skill.title.lower_ascii()}."
   }
 
+  if till.sales_right() < till.served.size { return "Next shift, aim for eight out of eight." }
   challenge = if counts_aloud { "Now try it in your head." } else { "Keep it up." }
   "All four are solid. {challenge}"
 }
