@@ -52,6 +52,20 @@ test "overlooking one of two extra coins is a stumble on extra coins" {
   expect tab.is_visible("You stumbled on extra coins, so here’s another go.")
 }
 
+test "with the silver gone, the second try is at extra coins every time" {
+  for _ in 0..10 {
+    tab = open_with(sale_of([1720], [2000], extra: [200]))
+    tab.click("$17.20")
+    lay_down(tab, "5c 10c 20c ".repeat(9))
+    tab.click("Hand it over")
+    expect tab.is_visible("$1.65 too little") and marks(tab) == ["dollar stumble", "extra stumble"]
+    move_on(tab)
+    expect tab.is_visible("You stumbled on extra coins, so here’s another go.")
+    expect tab.count(css(".payment .extra .cash")) > 0
+    tab.close()
+  }
+}
+
 test "losing count is a stumble, and brings another long count" {
   tab = open_with(sale_of([1285], [5000]))
   lay_down(tab, "5c 10c $2 $5 $20")
