@@ -107,3 +107,41 @@ test "a second thought isn't held against her with the next customer" {
 
   expect wobbles == [1, 0]
 }
+
+// A few pieces are all that's left after she has given the drawer away.
+type BareDrawer = List<Piece> where it.size <= 10
+
+// Nobody adds a note when the others are enough, so change is always under $100.
+fn amounts_of_change(drawer: [Piece]) -> List<Int> {
+  var amounts: List<Int> = [0]
+  for piece in drawer { amounts += amounts.map(cents => cents + piece.cents) }
+  amounts.filter(cents => cents < 10000)
+}
+
+fn could_try(skill: Skill, drawer: [Piece]) -> Bool {
+  amounts_of_change(drawer).any(cents => match skill {
+    :rounding => true
+    :dollar => cents % 100 != 0
+    :extra => cents > 0 and cents % 50 == 0
+    :count => cents >= 500
+  })
+}
+
+fn next_customer(drawer: [Piece], learner: Learner, seed: Int) -> (Plan, Sale) {
+  var till = Till(drawer), rng = random.new(seed)
+  visit = welcome(edit till, [], learner, edit rng)
+  (visit.plan, till.sale else panic("no sale is open"))
+}
+
+test "she gets a second try whenever the drawer allows one that's due" (
+  drawer: BareDrawer,
+  due: List<Skill>,
+  seed: u16,
+) {
+  var learner = Learner {}
+  for skill in due { learner.record(skill, :stumble) }
+  (plan, sale) = next_customer(drawer, learner, seed)
+  is_second_try =
+    plan.reason == :second_try and due.has(plan.skill) and plan.skill.is_tested_by(sale)
+  expect is_second_try == due.any(skill => could_try(skill, drawer))
+}
