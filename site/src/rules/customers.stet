@@ -49,11 +49,21 @@ pub fn Customer.fill_basket(self, edit rng: Rng) -> List<Line> {
   goods = @buys
   amount = goods.least + rng.below(goods.most - goods.least)
   measured = Line {
-    label: "{goods.label} {amount / 100}.{(amount % 100).zero_pad(2)} {goods.unit}",
+    label: goods.label_for(amount),
     price: Price((amount * goods.cents_a_unit + 50) / 100),
   }
 
   from_shelves = rng.below(3)
   [measured]
     + rng.sample(Shelved.all, from_shelves).map(it => Line { label: it.label, price: it.price })
+}
+
+// The pump can stop at any price.
+pub fn fuel_for(price: Price) -> Line {
+  fuel = Measured.unleaded
+  Line { label: fuel.label_for((price * 100 + fuel.cents_a_unit / 2) / fuel.cents_a_unit), price }
+}
+
+fn Measured.label_for(self, hundredths: Int) -> Text {
+  "{@label} {hundredths / 100}.{(hundredths % 100).zero_pad(2)} {@unit}"
 }

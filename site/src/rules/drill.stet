@@ -6,7 +6,7 @@ import ./change { is_within }
 import ./floats { float_for }
 import ./learner { Learner }
 import ./money { Piece, how_many, worth }
-import ./shift { Shift, marked_fairly, moved_on }
+import ./shift { Shift, chosen_for, marked_fairly, moved_on }
 import ./till { handed_over, only_moved_pieces }
 
 // Everyone meets the same first customer, so nothing needs saving until she has done something.
@@ -63,7 +63,7 @@ pub fn any_combination_is_judged_fairly(take drill: Drill, pile: [Piece]) -> Boo
 pub fn Drill.move_on(edit self, seed: Int) {
   claim moved_on(old @shift, @shift) and identical(@learner, old @learner)
   claim if old @shift.stage() == :reviewing and @shift.stage() == :counting {
-    @learner.is_followed_by(@shift.visit.plan)
+    chosen_for(@learner, @shift.visit.plan, @shift.till)
   }
 
   var rng = random.new(seed)
@@ -87,7 +87,7 @@ pub fn Drill.start_next_shift(edit self, seed: Int) {
 
   // A stumble on the last customer carries over to the next shift's first.
   claim identical(@learner, old @learner)
-  claim if old @shift.stage() == :cashed_up { @learner.is_followed_by(@shift.visit.plan) }
+  claim if old @shift.stage() == :cashed_up { chosen_for(@learner, @shift.visit.plan, @shift.till) }
 
   if @shift.stage() != :cashed_up { return }
   till = @shift.till

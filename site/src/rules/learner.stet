@@ -1,7 +1,9 @@
 // What the page knows about the trainee, and what it has her practise next.
 import json { Json }
 import random { Rng }
+import ./money { Piece }
 import ./skills { Mark, Skill }
+import ./standby { allows, standby_sale }
 
 pub const marks_kept = 8
 
@@ -36,6 +38,10 @@ pub spec fn Learner.is_followed_by(self, plan: Plan) -> Bool {
   } else {
     plan.reason != :second_try
   }
+}
+
+pub spec fn Learner.can_try_again_from(self, drawer: [Piece]) -> Bool {
+  any skill in Skill.all { @last_stumbled_on(skill) and allows(drawer, skill) }
 }
 
 pub fn Learner.record(edit self, skill: Skill, mark: Mark) {
@@ -81,11 +87,16 @@ pub Plan is Json
 
 // A skill that she last stumbled on comes first, and then one that she hasn't met. Otherwise any
 // can come up, and the shakier it is the likelier.
-pub fn Learner.plan(self, edit rng: Rng) -> Plan {
+pub fn Learner.plan(self, drawer: [Piece], edit rng: Rng) -> Plan {
   claim @is_followed_by(result)
+  claim if @can_try_again_from(drawer) { allows(drawer, result.skill) }
 
   stumbled = Skill.all.filter(skill => @recent(skill).last() == :stumble)
-  if rng.choice(stumbled) is some(skill) { return Plan { skill, reason: :second_try } }
+  allowed = stumbled.filter(skill => standby_sale(skill, drawer) is not none)
+  if rng.choice(allowed) is some(skill) { return Plan { skill, reason: :second_try } }
+
+  // No sale can suit this plan, so she'll get an ordinary customer.
+  if stumbled.first() is some(skill) { return Plan { skill, reason: :second_try } }
   if Skill.all.first_where(skill => @recent(skill).is_empty()) is some(skill) {
     return Plan { skill, reason: :first_look }
   }

@@ -1,3 +1,5 @@
+import ./floats { float_for }
+
 fn learner_with(rounding: [Mark], dollar: [Mark], extra: [Mark], count: [Mark]) -> Learner {
   var learner = Learner {}
   for mark in rounding { learner.record(:rounding, mark) }
@@ -9,7 +11,7 @@ fn learner_with(rounding: [Mark], dollar: [Mark], extra: [Mark], count: [Mark]) 
 
 fn plans(learner: Learner) -> List<Plan> {
   var rng = random.new(1)
-  List.filled_by(300, _ => learner.plan(edit rng))
+  List.filled_by(300, _ => learner.plan(float_for(1).pieces(), edit rng))
 }
 
 const three_clean: List<Mark> = [:clean, :clean, :clean]

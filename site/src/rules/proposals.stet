@@ -1,11 +1,12 @@
 // Makes up sales that suit a plan. These are only proposals: the till decides which it can change.
 import random { Rng }
-import ./change { find_change, is_within }
+import ./change { can_make, find_change, is_within }
 import ./customers { Customer }
 import ./learner { Plan }
 import ./money { Piece, dollar, fewest_pieces, worth }
 import ./sale { Sale, cash_total }
 import ./skills { Skill }
+import ./standby { allows, standby_sale }
 
 const sales_proposed = 120
 const most_extra_coins = 3
@@ -14,7 +15,13 @@ const hard_count = 20 * dollar
 
 // The sale that suits the plan best comes first.
 pub fn propose_sales(customer: Customer, plan: Plan, drawer: [Piece], edit rng: Rng) -> List<Sale> {
-  claim result.size == sales_proposed
+  claim result.size >= sales_proposed
+  claim if allows(drawer, plan.skill) {
+    any sale in result {
+      plan.skill.is_needed_for(sale) and can_make(sale.change, drawer)
+    }
+  }
+
   claim every later in 0..result.size {
     every earlier in 0..later {
       if plan.skill.is_needed_for(result[later]) { plan.skill.is_needed_for(result[earlier]) }
@@ -22,9 +29,13 @@ pub fn propose_sales(customer: Customer, plan: Plan, drawer: [Piece], edit rng: 
   }
 
   sales = List.filled_by(sales_proposed, _ => make_up_sale(customer, plan, edit rng))
-  judged = sales.map(sale => (faults(sale, plan, drawer), sale))
+  var judged = sales.map(sale => (faults(sale, plan, drawer), sale))
+  if standby_sale(plan.skill, drawer) is some(sale) { judged.push((barely_suits, sale)) }
   judged.sorted_by(pair => pair.0).map(pair => pair.1)
 }
+
+// A standby is dull, so it's ranked below every other sale that calls for the skill.
+const barely_suits = (false, true, true)
 
 // The ways that a sale can fall short of the plan, with the worst first.
 fn faults(sale: Sale, plan: Plan, drawer: [Piece]) -> (Bool, Bool, Bool) {

@@ -51,7 +51,7 @@ pub fn Shift.new(number: Int, learner: Learner, edit rng: Rng) -> Shift {
   claim result.number == number and result.stage() == :counting
   claim result.till.drawer == float_for(number).pieces() and result.till.served.is_empty()
   claim result.till.mat.is_empty() and result.visit.calls == Calls {}
-  claim learner.is_followed_by(result.visit.plan)
+  claim chosen_for(learner, result.visit.plan, result.till)
 
   var till = Till(float_for(number).pieces())
   visit = welcome(edit till, [], learner, edit rng)
@@ -60,6 +60,8 @@ pub fn Shift.new(number: Int, learner: Learner, edit rng: Rng) -> Shift {
 
 // Brings in someone who hasn't been in yet, with a sale that's chosen for the learner.
 fn welcome(edit till: Till, earlier: [Visit], learner: Learner, edit rng: Rng) -> Visit {
+  claim chosen_for(learner, result.plan, till)
+
   // The sale calls for the planned skill, if the drawer can change any proposal that does.
   claim any propose_sales(_, planned, _, _) returned wanted {
     planned == result.plan
@@ -72,10 +74,17 @@ fn welcome(edit till: Till, earlier: [Visit], learner: Learner, edit rng: Rng) -
 
   strangers = Customer.all.filter(it => earlier.all(visit => visit.customer != it))
   customer = rng.choice(strangers) else panic("there are more customers than a shift has")
-  plan = learner.plan(edit rng)
+  plan = learner.plan(till.drawer, edit rng)
   wanted = propose_sales(customer, plan, till.drawer, edit rng)
   till.open_sale(wanted, customer.fill_basket(edit rng))
   Visit { customer, plan }
+}
+
+// She never gets an ordinary customer while the drawer allows a second try that's due.
+pub spec fn chosen_for(learner: Learner, plan: Plan, till: Till) -> Bool {
+  sale = till.sale else return false
+  learner.is_followed_by(plan)
+    and if learner.can_try_again_from(till.drawer) { plan.skill.is_needed_for(sale) }
 }
 
 pub fn Shift.stage(self) -> Stage {
@@ -240,7 +249,7 @@ pub spec fn marked_fairly(shift: Shift, before: Learner, after: Learner) -> Bool
 pub fn Shift.move_on(edit self, learner: Learner, edit rng: Rng) {
   claim moved_on(old self, self)
   claim if old @stage() == :reviewing and @stage() == :counting {
-    learner.is_followed_by(@visit.plan)
+    chosen_for(learner, @visit.plan, @till)
   }
 
   if @stage() != :reviewing { return }

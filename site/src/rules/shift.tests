@@ -47,10 +47,16 @@ test "someone who keeps slipping at the dollar gets dollars to cross until the s
   var learner = Learner {}
   learner.record(:dollar, :stumble)
   shift = work(each(1..=5), edit learner, sale => sale.change + 100)
-  expect shift.visits().all(visit => visit.plan == Plan { skill: :dollar, reason: :second_try })
-  var silver = float_for(shift.number).pieces().count(it => it.is_silver())
-  for served in shift.till.served {
+  var silver = float_for(shift.number).pieces().count(it => it.is_silver()), skill = Skill.dollar
+  for index, served in shift.till.served {
+    expect shift.visits()[index].plan == Plan { skill, reason: :second_try }
     expect (served.sale.change % 100 != 0) == (silver > 0)
+
+    // With no dollar to cross, her slip is a lost count, which is tried until she gets one right.
+    if silver == 0 {
+      skill = if served.is_right() { :dollar } else { :count }
+    }
+
     silver -= served.given.count(it => it.is_silver())
   }
 }
@@ -144,4 +150,35 @@ test "she gets a second try whenever the drawer allows one that's due" (
   is_second_try =
     plan.reason == :second_try and due.has(plan.skill) and plan.skill.is_tested_by(sale)
   expect is_second_try == due.any(skill => could_try(skill, drawer))
+}
+
+test "a drawer with only a $50 note still gives a second try at keeping count" {
+  var learner = Learner {}
+  for skill in [Skill.dollar, :count] { learner.record(skill, :stumble) }
+  (plan, sale) = next_customer([:fifty_dollars], learner, each(0..5))
+  expect plan == Plan { skill: :count, reason: :second_try }
+  expect sale.lines.map(it => (it.label, Int(it.price))) == [("Unleaded 21.10 L", 5000)]
+  expect sale.tendered == [:hundred_dollars]
+}
+
+test "a stumble that can't be tried is still due in the next shift" {
+  var rng = random.new(3), learner = Learner {}
+  var shift = Shift(1, learner, edit rng)
+  while shift.stage() != :cashed_up {
+    // She gives away all the silver with the first customer, and is careful after that.
+    pile = if shift.customer_number() == 1 {
+      shift.till.drawer.filter(it => it.is_silver())
+    } else {
+      find_change(open_sale(shift).change, shift.till.drawer) else panic("there's no change")
+    }
+
+    for piece in pile { shift.make(:pick_up(piece)) }
+    shift.hand_over(edit learner)
+    shift.move_on(learner, edit rng)
+    expect learner.recent(:dollar) == [:stumble] and not shift.till.drawer.any(it => it.is_silver())
+  }
+
+  next = Shift(2, learner, edit rng)
+  expect next.visit.plan == Plan { skill: :dollar, reason: :second_try }
+  expect open_sale(next).crosses_dollar()
 }

@@ -4,7 +4,7 @@ import ./money { dollar, worth }
 import ./sale { Sale }
 
 // Any less change than this is too short a count to show that she can keep it.
-const long_count = 5 * dollar
+pub const long_count = 5 * dollar
 
 pub table Skill | title: Str {
   rounding      | "Rounding"
