@@ -6,12 +6,13 @@ import ./learner { Plan }
 import ./money { Piece, dollar, fewest_pieces, worth }
 import ./sale { Sale, cash_total }
 import ./skills { Skill }
-import ./standby { allows, standby_sale }
+import ./standby { allows, sale_owed_at_least, standby_sale }
 
 const sales_proposed = 120
 const most_extra_coins = 3
 const comfortable_handful = 7
 const hard_count = 20 * dollar
+const count_stretch = Plan { skill: :count, reason: :stretch }
 
 // The sale that suits the plan best comes first.
 pub fn propose_sales(customer: Customer, plan: Plan, drawer: [Piece], edit rng: Rng) -> List<Sale> {
@@ -30,17 +31,29 @@ pub fn propose_sales(customer: Customer, plan: Plan, drawer: [Piece], edit rng: 
 
   sales = List.filled_by(sales_proposed, _ => make_up_sale(customer, plan, edit rng))
   var judged = sales.map(sale => (faults(sale, plan, drawer), sale))
-  if standby_sale(plan.skill, drawer) is some(sale) { judged.push((barely_suits, sale)) }
+
+  // A standby is dull, so it's ranked below every other sale that's what the plan asks for.
+  if standby_for(plan, drawer) is some(sale) {
+    judged.push(((false, is_too_small(sale, plan), true, true), sale))
+  }
+
   judged.sorted_by(pair => pair.0).map(pair => pair.1)
 }
 
-// A standby is dull, so it's ranked below every other sale that calls for the skill.
-const barely_suits = (false, true, true)
-
 // The ways that a sale can fall short of the plan, with the worst first.
-fn faults(sale: Sale, plan: Plan, drawer: [Piece]) -> (Bool, Bool, Bool) {
+fn faults(sale: Sale, plan: Plan, drawer: [Piece]) -> (Bool, Bool, Bool, Bool) {
+  is_off_topic = not plan.skill.is_tested_by(sale)
   is_wrong_level = is_hard(sale, plan.skill, drawer) != (plan.reason == :stretch)
-  (not plan.skill.is_tested_by(sale), is_tedious(sale, drawer), is_wrong_level)
+  (is_off_topic, is_too_small(sale, plan), is_tedious(sale, drawer), is_wrong_level)
+}
+
+fn is_too_small(sale: Sale, plan: Plan) -> Bool {
+  plan == count_stretch and sale.change < hard_count
+}
+
+fn standby_for(plan: Plan, drawer: [Piece]) -> Sale? {
+  if plan == count_stretch and sale_owed_at_least(hard_count, drawer) is some(sale) { return sale }
+  standby_sale(plan.skill, drawer)
 }
 
 pub fn is_hard(sale: Sale, skill: Skill, drawer: [Piece]) -> Bool {

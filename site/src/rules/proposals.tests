@@ -37,3 +37,12 @@ test "extra coins always even the change up, and no note is needless" {
     }
   }
 }
+
+test "a harder count is $20 or more, even if that takes a fistful of coins" {
+  var rng = random.new(7)
+  drawer = List.filled(10, Piece.two_dollars)
+  for customer in Customer.all {
+    sales = propose_sales(customer, count_stretch, drawer, edit rng)
+    expect sales.first_where(it => find_change(it.change, drawer) is not none)?.change == 2000
+  }
+}

@@ -182,3 +182,22 @@ test "a stumble that can't be tried is still due in the next shift" {
   expect next.visit.plan == Plan { skill: :dollar, reason: :second_try }
   expect open_sale(next).crosses_dollar()
 }
+
+test "a customer for keeping count is owed $5, and a harder one $20, where the drawer allows" (
+  drawer: BareDrawer,
+  seed: u16,
+) {
+  // She's as good as can be at the other skills, so this one comes up most.
+  var learner = Learner {}
+  ticks = each(0, 1, 2)
+  for skill in Skill.all {
+    for _ in 0..if skill == :count { ticks } else { 8 } { learner.record(skill, :clean) }
+  }
+
+  (plan, sale) = next_customer(drawer, learner, seed)
+  if plan.skill != :count { return }
+  most = amounts_of_change(drawer).max() else panic("no change is an amount too")
+  expect (plan.reason == :stretch) == (ticks == 2)
+  expect (sale.change >= 500) == (most >= 500)
+  if plan.reason == :stretch { expect (sale.change >= 2000) == (most >= 2000) }
+}

@@ -21,13 +21,20 @@ pub fn standby_sale(skill: Skill, drawer: [Piece]) -> Sale? {
   claim if result is some(sale) { can_serve(sale, drawer) and skill.is_needed_for(sale) }
   claim (result is not none) == allows(drawer, skill)
 
-  prove every pile: List<Piece> { worth(pile) % 5 == 0 } by { worth_is_round(pile) }
   match skill {
     :rounding => Sale.paid_exactly([fuel_for(2002)])
     :dollar => fuel_sale(try silver_change(drawer), [])
     :extra => fuel_sale(try least_change(drawer, 50, 50), [:twenty_cents])
-    :count => fuel_sale(try least_change(drawer, long_count, 5), [])
+    :count => sale_owed_at_least(long_count, drawer)
   }
+}
+
+pub fn sale_owed_at_least(least: Size, drawer: [Piece]) -> Sale? {
+  claim if result is some(sale) { can_serve(sale, drawer) and sale.change >= least }
+  claim (result is not none) == any sale: Sale { can_serve(sale, drawer) and sale.change >= least }
+
+  prove every pile: List<Piece> { worth(pile) % 5 == 0 } by { worth_is_round(pile) }
+  fuel_sale(try least_change(drawer, least, 5), [])
 }
 
 // One silver coin is enough to cross a dollar, and nothing else will do.
