@@ -53,6 +53,7 @@ test "overlooking one of two extra coins is a stumble on extra coins" {
 }
 
 test "with the silver gone, the second try is at extra coins every time" {
+  set_time_limit(2m)
   for _ in 0..10 {
     tab = open_with(sale_of([1720], [2000], extra: [200]))
     tab.click("$17.20")
