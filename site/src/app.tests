@@ -50,6 +50,21 @@ test "a new trainee starts afresh, but only once that's confirmed" {
   expect tab.is_visible("Shift 1, customer 1 of 8") and tab.count(css(".mark-clean")) == 0
 }
 
+test "a new trainee starts out loud, and keeps the sound" {
+  tab = open_tab("/")
+  for control in ["In my head", "Sound", "How to count back", "New trainee…"] { tab.click(control) }
+  is_cleared = each(true, false)
+  tab.click(if is_cleared { "Clear it all" } else { "Cancel" })
+  if not is_cleared { tab.click("Back to the till") }
+  for _ in 0..2 {
+    expect tab.texts(css(".ways [aria-pressed=true]"))
+      == [if is_cleared { "Out loud" } else { "In my head" }]
+    expect tab.is_visible("What’s $22.37 in cash?") == is_cleared
+    expect tab.attribute(role(:button, "Sound"), "aria-pressed") == "true"
+    tab.reload()
+  }
+}
+
 test "sound stays on after a reload, and a sale works with it" {
   tab = open_tab("/")
   tab.click("Sound")

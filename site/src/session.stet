@@ -2,6 +2,7 @@
 import storage
 import ./rules/drill { Drill }
 import ./rules/shift { Move }
+import ./settings
 import ./sounds
 
 live saved = storage.slot("counting-back.drill", Drill())
@@ -40,6 +41,10 @@ pub fn start_next_shift() {
   change_if_shown(it => it.start_next_shift(seed))
 }
 
-pub fn start_over() { @saved.set(Drill()) }
+// A beginner needs the questions and the figures, whatever the last trainee chose.
+pub fn start_over() {
+  @saved.set(Drill())
+  settings.set_counts_aloud(true)
+}
 
 fn fresh_seed() -> Int { Random.below(1_000_000_000) }
