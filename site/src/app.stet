@@ -18,7 +18,7 @@ view Page() {
       if session.shift.stage() == :cashed_up {
         <CashUp shift={session.shift}/>
       } else {
-        <Scene shift={session.shift}/>
+        <Scene shift={session.shift} has_lost_progress={session.has_lost_progress}/>
         <Counter shift={session.shift}/>
       }
     </main>

@@ -1,7 +1,9 @@
-import test_tabs { css }
-import ./trainee { figures, on_mat, open_saved }
+import test_tabs { css, open_tab }
+import ./trainee { figures, lay_down, on_mat, open_saved }
 
 with test_tabs
+
+const lost = "Your saved progress couldn’t be read, so this is a fresh start."
 
 // The page wrote this when it had three skills. She had just lost count with the customer before.
 const three_skills_save: [u8] = embed "three_skills_save.json"
@@ -17,4 +19,40 @@ test "progress from when there were three skills opens as it was" {
   expect tab.texts(css(".standing")) == ["Solid", "Solid", "Getting there", "Not seen yet"]
   expect (tab.count(css(".mark-clean")), tab.count(css(".mark-stumble"))) == (10, 1)
   expect tab.texts(css(".earlier li")) == ["6 of 8 right, $10.05 short"]
+  expect not tab.is_visible(lost)
+}
+
+test "she's told that her progress couldn't be read, until she makes a move" {
+  tab = open_saved(each("oops", "", `{"shift": 7}`))
+  expect tab.is_visible("Shift 1, customer 1 of 8") and tab.is_visible(lost)
+  tab.click(each("Take 5c", "$22.35", "No change to give"))
+  expect not tab.is_visible(lost)
+  tab.reload()
+  expect not tab.is_visible(lost)
+}
+
+test "the message goes with a move even if that can't be saved" {
+  tab = open_saved("oops")
+  tab.set_storage_full(true)
+  lay_down(tab, "5c")
+  expect on_mat(tab) == ["5c"] and not tab.is_visible(lost)
+}
+
+test "a first visit and a new trainee aren't told of lost progress" {
+  is_first_visit = each(true, false)
+  tab = if is_first_visit { open_tab("/") } else { open_saved("oops") }
+  expect tab.is_visible(lost) != is_first_visit
+  for control in ["How to count back", "New trainee…", "Clear it all"] { tab.click(control) }
+  expect not tab.is_visible(lost)
+  tab.reload()
+  expect not tab.is_visible(lost)
+}
+
+test "the message is clear of the till, which stays still when it goes" {
+  tab = open_saved("oops")
+  tab.resize(each(375, 1280), 800)
+  (message, counter) = (tab.bounding_box(css(".alert")), tab.bounding_box(css(".counter")))
+  expect message.y > 0 and message.y + message.height <= counter.y
+  lay_down(tab, "5c")
+  expect tab.bounding_box(css(".counter")) == counter
 }

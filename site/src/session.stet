@@ -5,11 +5,16 @@ import ./rules/shift { Move }
 import ./settings
 import ./sounds
 
-live saved = storage.slot("counting-back.drill", Drill())
+const drill_key = "counting-back.drill"
+
+live saved = storage.slot(drill_key, Drill())
 
 pub live shift = @saved.value.shift
 pub live learner = @saved.value.learner
 pub live results = @saved.value.results
+
+// Her first move gives the slot a value, which ends this even if the browser can't save it.
+pub live has_lost_progress = @saved.is_unreadable and @saved.found is none
 
 // Another tab may have moved on before this one has heard. A press then only brings this one up to
 // date, since it was meant for the sale on the screen.
@@ -41,9 +46,13 @@ pub fn start_next_shift() {
   change_if_shown(it => it.start_next_shift(seed))
 }
 
-// A beginner needs the questions and the figures, whatever the last trainee chose.
 pub fn start_over() {
   @saved.set(Drill())
+
+  // A slot doesn't save its default over text that it can't read.
+  if @saved.is_unreadable { _ = Storage.set(:local, drill_key, none) }
+
+  // A beginner needs the questions and the figures, whatever the last trainee chose.
   settings.set_counts_aloud(true)
 }
 

@@ -86,6 +86,9 @@
 p { margin: 0; font-size: 1rem; line-height: 1.3; }
 b { display: block; color: var(--ochre); }
 
+/* This lies over the road, so that the drawer doesn't move when it goes. */
+.alert { position: absolute; inset: auto 0 0; padding: 0.2rem 0.4rem; border-radius: 0; }
+
 @media (max-width: 760px) {
   .scene { height: 6.6rem; }
   .visitor { padding-left: 0; }

@@ -13,7 +13,7 @@ const thanks: List<Text> = [
   "That’s the lot. Cheers!",
 ]
 
-pub view Scene(shift: Shift) {
+pub view Scene(shift: Shift, has_lost_progress: Bool) {
   sale = shift.till.latest_sale() else return
   (customer, number) = (shift.visit.customer, shift.customer_number())
   looks = look_of(customer)
@@ -37,6 +37,11 @@ pub view Scene(shift: Shift) {
         </p>
       </div>
     </div>
+    if has_lost_progress {
+      <p class="alert warning" role="alert">
+        "Your saved progress couldn’t be read, so this is a fresh start."
+      </p>
+    }
   </section>
 }
 
