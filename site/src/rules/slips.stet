@@ -126,7 +126,7 @@ table Landing     | doubt: Int {
 
 const doubt_per_slip = 2
 
-fn Start.doubt(self, sale: Sale, counted: Int, is_finished: Bool = true) -> Int {
+fn Start.doubt(self, sale: Sale, counted: Int, is_finished: Bool) -> Int {
   @slips.size * doubt_per_slip + landing(sale, @cents + counted, is_finished).doubt
 }
 
@@ -143,8 +143,8 @@ fn explain(sale: Sale, attempt: Count, is_finished: Bool = true) -> List<Slip> {
 
   counted = worth(attempt.pile)
   starts = possible_starts(sale, attempt.calls)
-  start = starts.min_by(it => it.doubt(sale, counted, is_finished: is_finished))
-    else panic("there's always a start")
+  start =
+    starts.min_by(it => it.doubt(sale, counted, is_finished)) else panic("there's always a start")
 
   was_crossing = sale.crosses_dollar() and counted > 0
   match landing(sale, start.cents + counted, is_finished) {
