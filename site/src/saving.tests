@@ -1,5 +1,5 @@
-import test_tabs { css, open_tab }
-import ./trainee { figures, lay_down, on_mat, open_saved }
+import test_tabs { BrowserTab, css, open_blank_tab, open_tab }
+import ./trainee { drill_key, figures, lay_down, on_mat, open_saved }
 
 with test_tabs
 
@@ -20,6 +20,35 @@ test "progress from when there were three skills opens as it was" {
   expect (tab.count(css(".mark-clean")), tab.count(css(".mark-stumble"))) == (10, 1)
   expect tab.texts(css(".earlier li")) == ["6 of 8 right, $10.05 short"]
   expect not tab.is_visible(lost)
+}
+
+// The page wrote this before there was a crew, when the way of counting had a key of its own.
+const one_trainee_save: [u8] = embed "one_trainee_save.json"
+
+fn open_from_before_the_crew(counts_aloud: Bool) -> BrowserTab {
+  tab = open_blank_tab()
+  tab.store(:local, drill_key, one_trainee_save.utf8_lossy())
+  tab.store(:local, "counting-back.aloud", "{counts_aloud}")
+  tab.visit("/")
+  tab
+}
+
+test "progress from before there was a crew opens as it was, with its way of counting" {
+  (counts_aloud, way) = each((false, "In my head"), (true, "Out loud"))
+  tab = open_from_before_the_crew(counts_aloud)
+  expect tab.is_visible("Shift 2, customer 3 of 8") and tab.is_visible("Dazza, road train driver")
+  expect tab.texts(css(".docket dd, .payment .cash")) == ["$7.89", "$3.49", "$11.38", "$20"]
+  expect on_mat(tab) == ["5c", "$2"]
+  expect tab.texts(css(".notes .stock")) == ["2 left", "5 left", "none left", "2 left", "1 left"]
+  expect tab.texts(css(".coins .stock"))
+    == ["8 left", "none left", "9 left", "5 left", "7 left", "4 left"]
+  expect tab.texts(css(".standing")) == ["Solid", "Solid", "Getting there", "Getting there"]
+  expect (tab.count(css(".mark-clean")), tab.count(css(".mark-stumble"))) == (20, 2)
+  expect tab.texts(css(".earlier li")) == ["7 of 8 right, $0.05 short"]
+  expect tab.texts(css(".ways [aria-pressed=true]")) == [way] and not tab.is_visible(lost)
+  lay_down(tab, "5c")
+  tab.reload()
+  expect on_mat(tab) == ["5c", "$2", "5c"] and tab.texts(css(".ways [aria-pressed=true]")) == [way]
 }
 
 test "she's told that her progress couldn't be read, until she makes a move" {
