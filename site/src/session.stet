@@ -1,17 +1,34 @@
 // The page's state. It's saved in the browser at every move, and shared by all its tabs.
+import json
 import storage
+import ./rules/crew { Crew }
 import ./rules/drill { Drill }
 import ./rules/shift { Move }
-import ./settings
 import ./sounds
 
 const drill_key = "counting-back.drill"
 
-live saved = storage.slot(drill_key, Drill())
+// Before there was a crew, `drill_key` held one Drill, and its way of counting was kept here.
+live was_aloud = storage.slot("counting-back.aloud", true)
 
-pub live shift = @saved.value.shift
-pub live learner = @saved.value.learner
-pub live results = @saved.value.results
+live saved = storage.slot(
+  drill_key,
+  crew_of_one(Drill(), @was_aloud.value),
+  from_text: read_crew(_, @was_aloud.value),
+)
+
+fn read_crew(text: Str, was_aloud: Bool) -> Crew? {
+  if json.try_decode<Crew>(text) is some(found) { return found }
+  crew_of_one(try json.try_decode<Drill>(text), was_aloud)
+}
+
+fn crew_of_one(drill: Drill, prefers_aloud: Bool) -> Crew { Crew(Drill { ..drill, prefers_aloud }) }
+
+pub live trainee = @saved.value.at_the_till()
+pub live shift = @trainee.drill.shift
+pub live learner = @trainee.drill.learner
+pub live results = @trainee.drill.results
+pub live counts_aloud = @trainee.drill.prefers_aloud
 
 // Her first move gives the slot a value, which ends this even if the browser can't save it.
 pub live has_lost_progress = @saved.is_unreadable and @saved.found is none
@@ -19,8 +36,15 @@ pub live has_lost_progress = @saved.is_unreadable and @saved.found is none
 // Another tab may have moved on before this one has heard. A press then only brings this one up to
 // date, since it was meant for the sale on the screen.
 fn change_if_shown(make_change: pure fn(edit Drill)) {
-  shown = copy @shift
-  @saved.change(it => if it.shift.is_on_same_sale_as(shown) { make_change(edit it) })
+  (id, shown) = (@trainee.id, copy @shift)
+  @saved.change(crew => crew.work_as(id, it => if it.shift.is_on_same_sale_as(shown) {
+    make_change(edit it)
+  }))
+}
+
+pub fn set_counts_aloud(is_on: Bool) {
+  id = @trainee.id
+  @saved.change(crew => crew.work_as(id, it => it.prefers_aloud = is_on))
 }
 
 pub fn make(move: Move) {
@@ -47,13 +71,10 @@ pub fn start_next_shift() {
 }
 
 pub fn start_over() {
-  @saved.set(Drill())
+  @saved.set(Crew(Drill()))
 
   // A slot doesn't save its default over text that it can't read.
   if @saved.is_unreadable { _ = Storage.set(:local, drill_key, none) }
-
-  // A beginner needs the questions and the figures, whatever the last trainee chose.
-  settings.set_counts_aloud(true)
 }
 
 fn fresh_seed() -> Int { Random.below(1_000_000_000) }

@@ -1,4 +1,4 @@
-// Everything that's kept from one visit to the page to the next.
+// One trainee's progress.
 import json { Json }
 import random
 import ./advice { verdict }
@@ -17,8 +17,15 @@ const results_kept = 4
 pub data ShiftResult { key number: Int, sales_right: Int, discrepancy: Int }
 pub ShiftResult is Json
 
-// `results` has the latest of the earlier shifts first.
-pub data Drill { shift: Shift, learner: Learner = Learner {}, results: List<ShiftResult> = [] }
+// `results` has the latest of the earlier shifts first. Out loud, she's asked where the count
+// starts and is shown each figure. Otherwise she gets no help.
+pub data Drill {
+  shift: Shift,
+  learner: Learner = Learner {},
+  results: List<ShiftResult> = [],
+  prefers_aloud: Bool = true,
+}
+
 pub Drill is Json
 
 pub fn Drill.new() -> Drill {

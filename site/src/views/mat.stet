@@ -5,12 +5,11 @@ import ../rules/money { Piece, dollars, spoken, worth }
 import ../rules/sale { Sale }
 import ../rules/till { Served }
 import ../session
-import ../settings
 import ./track { Track }
 
 pub view Mat(sale: Sale, calls: Calls, pile: [Piece]) {
-  question = if settings.counts_aloud { calls.next_question(sale) } else { none }
-  start = if settings.counts_aloud { calls.count_from(sale) } else { none }
+  question = if session.counts_aloud { calls.next_question(sale) } else { none }
+  start = if session.counts_aloud { calls.count_from(sale) } else { none }
 
   <section class="mat" aria-label="Counting mat">
     <div class="prompt" tabindex="-1" autofocus>

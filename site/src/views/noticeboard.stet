@@ -7,7 +7,7 @@ import ../rules/learner { Learner, marks_kept }
 import ../rules/money { Piece }
 import ../rules/shift { Shift, customers_a_shift }
 import ../rules/skills { Mark, Skill }
-import ../settings
+import ../session
 
 pub view Noticeboard(shift: Shift, learner: Learner, results: [ShiftResult]) {
   <aside>
@@ -23,7 +23,7 @@ pub view Noticeboard(shift: Shift, learner: Learner, results: [ShiftResult]) {
 
 fn outlook(shift: Shift, learner: Learner) -> Text? {
   if shift.stage() != :cashed_up { return why_chosen(shift.visit.plan, try shift.till.sale) }
-  next_step(shift.till, learner, settings.counts_aloud)
+  next_step(shift.till, learner, session.counts_aloud)
 }
 
 fn plural(piece: Piece) -> Text {

@@ -1,6 +1,7 @@
 // The roadhouse's sign, how far through the shift she is, and her settings.
 import icons { Icon }
 import ../rules/shift { Shift, customers_a_shift }
+import ../session
 import ../settings
 
 pub view TopBar(shift: Shift, on.help) {
@@ -35,10 +36,10 @@ pub view TopBar(shift: Shift, on.help) {
 
 view WayOfCounting() {
   <div class="ways" role="group" aria-label="Way of counting">
-    <button aria-pressed={settings.counts_aloud} on.click={settings.set_counts_aloud(true)}>
+    <button aria-pressed={session.counts_aloud} on.click={session.set_counts_aloud(true)}>
       "Out loud"
     </button>
-    <button aria-pressed={not settings.counts_aloud} on.click={settings.set_counts_aloud(false)}>
+    <button aria-pressed={not session.counts_aloud} on.click={session.set_counts_aloud(false)}>
       "In my head"
     </button>
   </div>
