@@ -4,17 +4,24 @@ import ./keys
 import ./session
 import ./views/cash_up { CashUp }
 import ./views/counter { Counter }
+import ./views/crew_list { CrewList }
 import ./views/help { Help }
 import ./views/noticeboard { Noticeboard }
 import ./views/scene { Scene }
 import ./views/top_bar { TopBar }
 
 view Page() {
+  var shows_crew = false
   var shows_help = false
 
   <div class="roadhouse light" on.keydown={keys.press(event)}>
-    <TopBar shift={session.shift} on.help={@shows_help = true}/>
-    <main>
+    <TopBar
+      name={session.trainee.name}
+      shift={session.shift}
+      on.crew={@shows_crew = true}
+      on.help={@shows_help = true}
+    />
+    <main key={session.trainee.id}>
       if session.shift.stage() == :cashed_up {
         <CashUp shift={session.shift}/>
       } else {
@@ -23,6 +30,7 @@ view Page() {
       }
     </main>
     <Noticeboard shift={session.shift} learner={session.learner} results={session.results}/>
+    if @shows_crew { <CrewList on.close={@shows_crew = false}/> }
     if @shows_help { <Help on.close={@shows_help = false}/> }
     <dialog.ConfirmDialog/>
     <tooltips.Tooltips/>

@@ -41,25 +41,28 @@ test "a new trainee starts afresh, but only once that's confirmed" {
   tab = open_tab("/")
   _ = serve(tab)
   move_on(tab)
-  tab.click("How to count back")
+  tab.click("Crew")
   tab.click("New trainee…")
+  tab.type(role(:field, "Name"), "Bo")
   tab.click("Cancel")
   expect tab.count(css(".mark-clean")) == 3
   tab.click("New trainee…")
-  tab.click("Clear it all")
+  tab.type(role(:field, "Name"), "Bo")
+  tab.click("Add")
   expect tab.is_visible("Shift 1, customer 1 of 8") and tab.count(css(".mark-clean")) == 0
 }
 
 test "a new trainee starts out loud, and keeps the sound" {
   tab = open_tab("/")
-  for control in ["In my head", "Sound", "How to count back", "New trainee…"] { tab.click(control) }
-  is_cleared = each(true, false)
-  tab.click(if is_cleared { "Clear it all" } else { "Cancel" })
-  if not is_cleared { tab.click("Back to the till") }
+  for control in ["In my head", "Sound", "Crew", "New trainee…"] { tab.click(control) }
+  tab.type(role(:field, "Name"), "Bo")
+  is_added = each(true, false)
+  tab.click(if is_added { "Add" } else { "Cancel" })
+  if not is_added { tab.click("Back to the till") }
   for _ in 0..2 {
     expect tab.texts(css(".ways [aria-pressed=true]"))
-      == [if is_cleared { "Out loud" } else { "In my head" }]
-    expect tab.is_visible("What’s $22.37 in cash?") == is_cleared
+      == [if is_added { "Out loud" } else { "In my head" }]
+    expect tab.is_visible("What’s $22.37 in cash?") == is_added
     expect tab.attribute(role(:button, "Sound"), "aria-pressed") == "true"
     tab.reload()
   }

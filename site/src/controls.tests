@@ -1,7 +1,7 @@
 // The proofs begin at `Shift.make` and `Drill`'s methods. These test the controls that call them.
 import test_tabs { BrowserTab, css, open_tab }
 import ./rules/samples { sale_of }
-import ./trainee { drill_key, lay_down, move_on, on_mat, open_with, serve }
+import ./trainee { add_trainee, choose, drill_key, lay_down, move_on, on_mat, open_with, serve }
 
 with test_tabs
 
@@ -134,4 +134,20 @@ test "a pile that isn't on the screen isn't handed over" {
   behind_the_back_of(tab, other => other.click(each("Take $5", "Put back $2")))
   tab.click("Hand it over")
   expect tab.count(css("#verdict")) == 0 and on_mat(tab) != ["$2"]
+}
+
+test "a move in a tab that still shows someone else only brings it up to date" {
+  control = each("Take 5c", "$22.35", "No change to give", "In my head")
+
+  // They're both new, so they have the same first customer.
+  tab = open_tab("/")
+  for name in ["Bo", "Ana"] { add_trainee(tab, name) }
+  behind_the_back_of(tab, other => choose(other, "Bo"))
+  saved = tab.stored(:local, drill_key)
+  expect tab.texts(css("header .name")) == ["Ana"]
+  tab.click(control)
+  expect tab.texts(css("header .name")) == ["Bo"] and on_mat(tab).is_empty()
+  expect tab.stored(:local, drill_key) == saved
+  choose(tab, "Ana")
+  expect on_mat(tab).is_empty()
 }

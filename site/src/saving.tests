@@ -1,5 +1,5 @@
 import test_tabs { BrowserTab, css, open_blank_tab, open_tab }
-import ./trainee { drill_key, figures, lay_down, on_mat, open_saved }
+import ./trainee { add_trainee, drill_key, figures, lay_down, on_mat, open_saved }
 
 with test_tabs
 
@@ -71,7 +71,7 @@ test "a first visit and a new trainee aren't told of lost progress" {
   is_first_visit = each(true, false)
   tab = if is_first_visit { open_tab("/") } else { open_saved("oops") }
   expect tab.is_visible(lost) != is_first_visit
-  for control in ["How to count back", "New trainee…", "Clear it all"] { tab.click(control) }
+  add_trainee(tab, "Bo")
   expect not tab.is_visible(lost)
   tab.reload()
   expect not tab.is_visible(lost)

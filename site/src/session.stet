@@ -24,6 +24,7 @@ fn read_crew(text: Str, was_aloud: Bool) -> Crew? {
 
 fn crew_of_one(drill: Drill, prefers_aloud: Bool) -> Crew { Crew(Drill { ..drill, prefers_aloud }) }
 
+pub live trainees = @saved.value.trainees
 pub live trainee = @saved.value.at_the_till()
 pub live shift = @trainee.drill.shift
 pub live learner = @trainee.drill.learner
@@ -34,7 +35,7 @@ pub live counts_aloud = @trainee.drill.prefers_aloud
 pub live has_lost_progress = @saved.is_unreadable and @saved.found is none
 
 // Another tab may have moved on before this one has heard. A press then only brings this one up to
-// date, since it was meant for the sale on the screen.
+// date, since it was meant for the trainee and the sale on the screen.
 fn change_if_shown(make_change: pure fn(edit Drill)) {
   (id, shown) = (@trainee.id, copy @shift)
   @saved.change(crew => crew.work_as(id, it => if it.shift.is_on_same_sale_as(shown) {
@@ -48,15 +49,17 @@ pub fn set_counts_aloud(is_on: Bool) {
 }
 
 pub fn make(move: Move) {
-  pieces_before = @shift.till.mat.size
+  (id, pieces_before) = (@trainee.id, @shift.till.mat.size)
   change_if_shown(it => it.shift.make(move))
+  if @trainee.id != id { return }
   if move is :pick_up(piece) and @shift.till.mat.size > pieces_before { sounds.lay_down(piece) }
 }
 
 pub fn hand_over() {
   if @shift.stage() != :counting { return }
-  pile = copy @shift.till.mat
+  (id, pile) = (@trainee.id, copy @shift.till.mat)
   change_if_shown(it => if it.shift.till.mat == pile { it.hand_over() })
+  if @trainee.id != id { return }
   if @shift.till.just_served() is some(served) { sounds.verdict(served.is_right()) }
 }
 
@@ -70,11 +73,8 @@ pub fn start_next_shift() {
   change_if_shown(it => it.start_next_shift(seed))
 }
 
-pub fn start_over() {
-  @saved.set(Crew(Drill()))
+pub fn choose(id: Int) { @saved.change(crew => crew.choose(id)) }
 
-  // A slot doesn't save its default over text that it can't read.
-  if @saved.is_unreadable { _ = Storage.set(:local, drill_key, none) }
-}
+pub fn add_trainee(typed: Str) { @saved.change(crew => crew.add(typed)) }
 
 fn fresh_seed() -> Int { Random.below(1_000_000_000) }

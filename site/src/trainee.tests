@@ -1,6 +1,6 @@
 // What the page tests do at the counter.
 import json
-import test_tabs { BrowserTab, css, open_blank_tab }
+import test_tabs { BrowserTab, css, open_blank_tab, role }
 import ./rules/change { find_change }
 import ./rules/floats { float_for }
 import ./rules/money { Piece }
@@ -86,3 +86,25 @@ fn stock(tab: BrowserTab, piece: Piece) -> Int {
 }
 
 pub fn move_on(tab: BrowserTab) { tab.click(css(".debrief .go")) }
+
+pub fn way(tab: BrowserTab) -> Text { tab.texts(css(".ways [aria-pressed=true]")).join(", ") }
+
+pub fn add_trainee(tab: BrowserTab, name: Str) {
+  tab.click("Crew")
+  tab.click("New trainee…")
+  tab.type(role(:field, "Name"), name)
+  tab.press("enter")
+}
+
+pub fn choose(tab: BrowserTab, name: Str) {
+  tab.click("Crew")
+  tab.click(css(".crew .name", text: name))
+}
+
+// Each row of the crew's list, such as "Tess | 2 | Solid | Shaky | Solid | Solid".
+pub fn crew_rows(tab: BrowserTab) -> List<Text> {
+  tab.click("Crew")
+  cells = tab.texts(css(".crew :is(.name, .shift, .standing)"))
+  tab.click("Back to the till")
+  cells.chunks(6).map(row => row.join(" | "))
+}

@@ -4,4 +4,4 @@ h2 { font-size: 1.4rem; outline: none; }
 ol { margin: 0 0 1rem; padding-left: 1.3rem; font-size: 0.95rem; }
 li + li { margin-top: 0.6rem; }
 li::marker, b { color: var(--ochre); font-weight: 700; }
-footer { display: flex; justify-content: space-between; }
+footer { display: flex; justify-content: end; }

@@ -1,26 +1,10 @@
-// The lesson behind the drill, its keys, and the way to start over for a new trainee.
+// The lesson behind the drill, and its keys.
 import widgets/dialog
 import widgets/shortcuts
 import ../keys
-import ../session
 import ./track { Track }
 
 pub view Help(on.close) {
-  action start_over() {
-    skip if running
-
-    detail = "This clears the shift, the earlier shifts and how you’re going."
-    if await dialog.confirm(
-      "Start over for a new trainee?",
-      detail: detail,
-      accept: "Clear it all",
-      is_destructive: true,
-    ) {
-      session.start_over()
-      await on.close()
-    }
-  }
-
   <dialog.Dialog class="help" aria-labelledby="help-title" on.close={on.close()}>
     <h2 id="help-title" tabindex="-1" autofocus>"How to count back change"</h2>
     <Lesson/>
@@ -33,7 +17,6 @@ pub view Help(on.close) {
       <shortcuts.Sheet commands={keys.commands}/>
     </details>
     <footer>
-      <button class="ghost" on.click={start_over()}>"New trainee…"</button>
       <button class="go" on.click={on.close()}>"Back to the till"</button>
     </footer>
   </dialog.Dialog>

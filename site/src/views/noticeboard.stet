@@ -3,7 +3,7 @@ import icons { Icon }
 import ../rules/advice { balance, next_step, why_chosen }
 import ../rules/drill { ShiftResult }
 import ../rules/floats { float_for }
-import ../rules/learner { Learner, marks_kept }
+import ../rules/learner { Learner, Standing, marks_kept }
 import ../rules/money { Piece }
 import ../rules/shift { Shift, customers_a_shift }
 import ../rules/skills { Mark, Skill }
@@ -46,17 +46,20 @@ view BossNote(shift_number: Int) {
 }
 
 view SkillCard(skill: Skill, learner: Learner) {
-  standing = learner.standing(skill)
   marks = learner.recent(skill)
 
   <div class="skill" id="skill-{skill.name}">
     <h3>{skill.title}</h3>
-    <span class="standing standing-{standing.name}">{standing.label}</span>
+    <StandingLabel standing={learner.standing(skill)}/>
     <div class="marks">
       for index, mark in marks key index { <MarkDot mark={mark}/> }
       for index in marks.size..marks_kept key index { <span class="dot"></span> }
     </div>
   </div>
+}
+
+pub view StandingLabel(standing: Standing) {
+  <span class="standing standing-{standing.name}">{standing.label}</span>
 }
 
 view MarkDot(mark: Mark) {

@@ -21,6 +21,11 @@ hgroup p {
   text-transform: uppercase;
 }
 
+.who { display: flex; align-items: center; gap: 0.6rem; min-width: 0; }
+.who button { flex: none; background: rgb(0 0 0 / 0.35); }
+.who button:hover { background: rgb(255 255 255 / 0.15); }
+.name { margin: 0; color: var(--wattle); font-weight: 700; white-space: pre-wrap; overflow-wrap: anywhere; }
+
 .progress p { margin: 0 0 0.2rem; font-size: 0.8rem; }
 .pips { display: flex; gap: 0.2rem; }
 .pips span { flex: 1; height: 0.4rem; border-radius: 1rem; background: rgb(255 255 255 / 0.2); }
@@ -38,7 +43,9 @@ button[aria-pressed="true"] { background: var(--cream); color: var(--ink); }
 
 @media (max-width: 760px) {
   header { column-gap: 0.3rem; padding-inline: 0.3rem; }
-  hgroup { flex-basis: 100%; }
+  hgroup, .who { flex-basis: 100%; }
+  .who button { min-height: 1.8rem; padding: 0 0.6rem; font-size: 0.72rem; }
+  .name { font-size: 0.8rem; }
   hgroup p { display: none; }
   h1 { font-size: 1.05rem; }
   .progress p { font-size: 0.7rem; }

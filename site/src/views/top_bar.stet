@@ -1,15 +1,19 @@
-// The roadhouse's sign, how far through the shift she is, and her settings.
+// The roadhouse's sign, who's at the till, how far through the shift she is, and her settings.
 import icons { Icon }
 import ../rules/shift { Shift, customers_a_shift }
 import ../session
 import ../settings
 
-pub view TopBar(shift: Shift, on.help) {
+pub view TopBar(name: Str, shift: Shift, on.crew, on.help) {
   <header>
     <hgroup>
       <p>"Brolga Bore Roadhouse"</p>
       <h1>"Counting Back the Change"</h1>
     </hgroup>
+    <div class="who">
+      <button on.click={on.crew()}><Icon name={icons.users}/>"Crew"</button>
+      <p class="name">{name}</p>
+    </div>
     <Progress shift={shift}/>
     <div class="tools">
       <WayOfCounting/>

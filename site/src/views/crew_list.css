@@ -1,0 +1,9 @@
+.crew, .naming { background: var(--cream); color: var(--ink); }
+.crew { width: min(68rem, 100vw - 1rem); max-width: none; }
+.crew :global(:is(div, table, thead, tr, th, td)) { --row-background: transparent; background: none; }
+
+h2 { font-size: 1.4rem; outline: none; overflow-wrap: anywhere; }
+footer { display: flex; justify-content: space-between; }
+
+.name { font-weight: 700; text-align: start; white-space: pre-wrap; overflow-wrap: anywhere; }
+.here { display: block; color: var(--faded); font-weight: 400; }
