@@ -1,5 +1,7 @@
 import test_tabs { BrowserTab, css, open_tab, role }
-import ./trainee { add_trainee, choose, crew_rows, lay_down, marks, move_on, on_mat, serve, way }
+import ./trainee {
+  add_trainee, choose, crew_rows, drill_key, lay_down, marks, move_on, on_mat, rename, serve, way,
+}
 
 with test_tabs
 
@@ -16,6 +18,7 @@ test "a first visit has one trainee" {
 test "a new trainee starts as on a first visit, and each carries on where she left off" {
   tab = open_tab("/")
   first_stock = tab.texts(css(".stock"))
+  rename(tab, "Trainee", "Tess")
   _ = serve(tab)
   move_on(tab)
   for control in ["In my head", "Sound", "Take 5c", "Take $2"] { tab.click(control) }
@@ -31,7 +34,7 @@ test "a new trainee starts as on a first visit, and each carries on where she le
   expect serve(tab, too_much: 5) == 5
   heather = tab.screen()
   for _ in 0..2 {
-    choose(tab, "Trainee")
+    choose(tab, "Tess")
     expect tab.screen() == tess and way(tab) == "In my head" and on_mat(tab) == ["5c", "$2"]
     choose(tab, "Heather 2")
     expect tab.screen() == heather and tab.is_visible("5c too much")
@@ -40,9 +43,72 @@ test "a new trainee starts as on a first visit, and each carries on where she le
   }
 
   expect crew_rows(tab) == [
-    "Trainee | 1 | Getting there | Getting there | Not seen yet | Getting there",
+    "Tess | 1 | Getting there | Getting there | Not seen yet | Getting there",
     "Heather 2 | 1 | Not seen yet | Shaky | Not seen yet | Not seen yet",
   ]
+}
+
+// Each has made a sale, and Heather 2 is at the till.
+fn open_with_two() -> BrowserTab {
+  tab = open_tab("/")
+  rename(tab, "Trainee", "Tess")
+  _ = serve(tab)
+  add_trainee(tab, "Heather 2")
+  _ = serve(tab, too_much: 5)
+  tab
+}
+
+test "a name that's taken, blank or too long is refused with the reason, and changes nothing" {
+  tab = open_with_two()
+  saved = tab.stored(:local, drill_key)
+  tab.click("Crew")
+  for control in ["New trainee…", "Rename Heather 2"] {
+    tab.click(control)
+    expect tab.count(role(:alert)) == 0
+    for (typed, reason) in [
+      ("tess", "Someone else in the crew already has that name."),
+      ("   ", "A name needs at least one character, apart from spaces."),
+      ("abcdefghijklmnopqrstu", "A name can’t have more than 20 characters."),
+    ] {
+      tab.type(role(:field, "Name"), typed)
+      tab.press("enter")
+      expect tab.texts(role(:alert)) == [reason] and tab.stored(:local, drill_key) == saved
+    }
+
+    tab.click("Cancel")
+  }
+
+  expect tab.texts(css(".crew .name")) == ["Tess", "Heather 2"]
+}
+
+test "anyone else can be removed once that's confirmed, and a namesake starts from nothing" {
+  tab = open_with_two()
+  heather = tab.screen()
+  rename(tab, "Tess", "TESS")
+  saved = tab.stored(:local, drill_key)
+  tab.click("Crew")
+  expect tab.is_visible("Rename Heather 2") and not tab.is_visible("Remove Heather 2")
+  tab.click("Remove TESS")
+  expect tab.is_visible("Remove TESS from the crew?")
+  tab.click("Cancel")
+  expect tab.stored(:local, drill_key) == saved
+  tab.click("Remove TESS")
+  tab.click(role(:button, "Remove"))
+  expect tab.texts(css(".crew .name")) == ["Heather 2"]
+  tab.click("Back to the till")
+  expect tab.screen() == heather
+  add_trainee(tab, "Tess")
+  expect crew_rows(tab)[1..] == ["Tess | 1 | {unseen}"]
+  expect tab.is_visible("What’s $22.37 in cash?")
+}
+
+test "someone who goes to the till in another tab isn't removed by a question that was open" {
+  tab = open_with_two()
+  tab.click("Crew")
+  tab.click("Remove Tess")
+  choose(open_tab("/"), "Tess")
+  tab.click(role(:button, "Remove"))
+  expect tab.texts(css(".crew .name")) == ["Tess", "Heather 2"] and at_the_till(tab) == "Tess"
 }
 
 test "a thirteenth trainee is refused" {

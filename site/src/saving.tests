@@ -1,5 +1,7 @@
 import test_tabs { BrowserTab, css, open_blank_tab, open_tab }
-import ./trainee { add_trainee, drill_key, figures, lay_down, on_mat, open_saved }
+import ./trainee {
+  add_trainee, crew_rows, drill_key, figures, lay_down, on_mat, open_saved, rename,
+}
 
 with test_tabs
 
@@ -46,6 +48,11 @@ test "progress from before there was a crew opens as it was, with its way of cou
   expect (tab.count(css(".mark-clean")), tab.count(css(".mark-stumble"))) == (20, 2)
   expect tab.texts(css(".earlier li")) == ["7 of 8 right, $0.05 short"]
   expect tab.texts(css(".ways [aria-pressed=true]")) == [way] and not tab.is_visible(lost)
+  expect crew_rows(tab) == ["Trainee | 2 | Solid | Solid | Getting there | Getting there"]
+  before = tab.screen()
+  rename(tab, "Trainee", "Tess")
+  tab.reload()
+  expect tab.screen() == before.replace("Trainee", "Tess")
   lay_down(tab, "5c")
   tab.reload()
   expect on_mat(tab) == ["5c", "$2", "5c"] and tab.texts(css(".ways [aria-pressed=true]")) == [way]

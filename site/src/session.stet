@@ -77,4 +77,8 @@ pub fn choose(id: Int) { @saved.change(crew => crew.choose(id)) }
 
 pub fn add_trainee(typed: Str) { @saved.change(crew => crew.add(typed)) }
 
+pub fn rename(id: Int, typed: Str) { @saved.change(crew => crew.rename(id, typed)) }
+
+pub fn remove(id: Int) { @saved.change(crew => crew.remove(id)) }
+
 fn fresh_seed() -> Int { Random.below(1_000_000_000) }

@@ -96,6 +96,14 @@ pub fn add_trainee(tab: BrowserTab, name: Str) {
   tab.press("enter")
 }
 
+pub fn rename(tab: BrowserTab, name: Str, new_name: Str) {
+  tab.click("Crew")
+  tab.click("Rename {name}")
+  tab.type(role(:field, "Name"), new_name)
+  tab.click("Save")
+  tab.click("Back to the till")
+}
+
 pub fn choose(tab: BrowserTab, name: Str) {
   tab.click("Crew")
   tab.click(css(".crew .name", text: name))

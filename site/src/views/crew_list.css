@@ -7,3 +7,4 @@ footer { display: flex; justify-content: space-between; }
 
 .name { font-weight: 700; text-align: start; white-space: pre-wrap; overflow-wrap: anywhere; }
 .here { display: block; color: var(--faded); font-weight: 400; }
+.changes { display: flex; gap: 0.3rem; }

@@ -20,14 +20,17 @@ fn row_for(trainee: Trainee) -> Row {
   }
 }
 
+type Naming = newcomer | renaming(Row)
+
 pub view CrewList(on.close) {
-  var is_adding = false
+  var naming: Naming? = none
   var refusal: Refusal? = none
 
   live columns = [
     data_table.column("name", "Name", sortable: false, cell_class: "wrap"),
     data_table.column("shift", "Shift", sortable: false),
   ] + Skill.all.map(skill => data_table.column(skill.name, skill.title, has_data: false))
+    + [data_table.actions_column("Changes", width: 176)]
   live table = data_table.table(session.trainees.map(row_for), row => "{row.id}", @columns)
 
   fn choose(id: Int) {
@@ -35,13 +38,34 @@ pub view CrewList(on.close) {
     on.close()
   }
 
-  fn add(typed: Str) {
-    session.add_trainee(typed) catch refused {
+  fn ask_for_name(naming: Naming) { (@naming, @refusal) = (naming, none) }
+
+  fn give_name(naming: Naming, typed: Str) {
+    {
+      match naming {
+        :newcomer => session.add_trainee(typed)
+        :renaming(row) => session.rename(row.id, typed)
+      }
+    } catch refused {
       @refusal = refused
       return
     }
 
-    on.close()
+    @naming = none
+    if naming is :newcomer { on.close() }
+  }
+
+  action remove(row: Row) {
+    skip if running
+
+    if await dialog.confirm(
+      "Remove {row.name} from the crew?",
+      detail: "All of this trainee’s progress will be lost.",
+      accept: "Remove",
+      is_destructive: true,
+    ) {
+      session.remove(row.id)
+    }
   }
 
   <dialog.Dialog class="crew" aria-labelledby="crew-title" on.close={on.close()}>
@@ -52,6 +76,7 @@ pub view CrewList(on.close) {
         match field {
           "name" => <Name row={row} on.choose={choose(row.id)}/>
           "shift" => <span class="shift">"{row.shift}"</span>
+          "actions" => <Changes row={row} on.rename={ask_for_name(:renaming(row))} on.remove={remove(row)}/>
           else => if Skill.from_name(field) is some(skill) {
             <StandingLabel standing={row.standings[Int(skill)]}/>
           }
@@ -59,17 +84,11 @@ pub view CrewList(on.close) {
       }
     </data_table.Table>
     <footer>
-      <button on.click={(@is_adding, @refusal) = (true, none)}>"New trainee…"</button>
+      <button on.click={ask_for_name(:newcomer)}>"New trainee…"</button>
       <button class="go" on.click={on.close()}>"Back to the till"</button>
     </footer>
-    if @is_adding {
-      <NameForm
-        title="New trainee"
-        accept="Add"
-        refusal={@refusal}
-        on.name={add(value)}
-        on.close={@is_adding = false}
-      />
+    if @naming is some(naming) {
+      <NameForm naming={naming} refusal={@refusal} on.name={give_name(naming, value)} on.close={@naming = none}/>
     }
   </dialog.Dialog>
 }
@@ -81,17 +100,26 @@ view Name(row: Row, on.choose) {
   if is_at_the_till { <small class="here">"At the till"</small> }
 }
 
-view NameForm(title: Str, accept: Str, refusal: Refusal?, on.name: Text, on.close) {
+view Changes(row: Row, on.rename, on.remove) {
+  <div class="changes">
+    <button class="small" aria-label="Rename {row.name}" on.click={on.rename()}>"Rename"</button>
+    if row.id != session.trainee.id {
+      <button class="small" aria-label="Remove {row.name}" on.click={on.remove()}>"Remove"</button>
+    }
+  </div>
+}
+
+view NameForm(naming: Naming, refusal: Refusal?, on.name: Text, on.close) {
   var typed = ""
 
   <dialog.Dialog class="naming" aria-labelledby="naming-title" on.close={on.close()}>
     <form on.submit={on.name(@typed)}>
-      <h2 id="naming-title">{title}</h2>
+      <h2 id="naming-title">if naming is :renaming(row) { "Rename {row.name}" } else { "New trainee" }</h2>
       <label>"Name" <input autofocus autocomplete="off" value={edit @typed}/></label>
       if refusal is some(refused) { <p class="alert danger" role="alert">{refused.reason}</p> }
       <footer>
         <button type="button" on.click={on.close()}>"Cancel"</button>
-        <button class="go">{accept}</button>
+        <button class="go">if naming is :newcomer { "Add" } else { "Save" }</button>
       </footer>
     </form>
   </dialog.Dialog>
