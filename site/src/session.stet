@@ -22,14 +22,17 @@ fn read_crew(text: Str, was_aloud: Bool) -> Crew? {
   crew_of_one(try json.try_decode<Drill>(text), was_aloud)
 }
 
-fn crew_of_one(drill: Drill, prefers_aloud: Bool) -> Crew { Crew(Drill { ..drill, prefers_aloud }) }
+fn crew_of_one(take drill: Drill, counts_aloud: Bool) -> Crew {
+  drill.set_counts_aloud(counts_aloud)
+  Crew(drill)
+}
 
 pub live trainees = @saved.value.trainees
 pub live trainee = @saved.value.at_the_till()
 pub live shift = @trainee.drill.shift
 pub live learner = @trainee.drill.learner
 pub live results = @trainee.drill.results
-pub live counts_aloud = @trainee.drill.prefers_aloud
+pub live counts_aloud = @trainee.drill.counts_aloud()
 
 // Her first move gives the slot a value, which ends this even if the browser can't save it.
 pub live has_lost_progress = @saved.is_unreadable and @saved.found is none
@@ -45,12 +48,12 @@ fn change_if_shown(make_change: pure fn(edit Drill)) {
 
 pub fn set_counts_aloud(is_on: Bool) {
   id = @trainee.id
-  @saved.change(crew => crew.work_as(id, it => it.prefers_aloud = is_on))
+  @saved.change(crew => crew.work_as(id, it => it.set_counts_aloud(is_on)))
 }
 
 pub fn make(move: Move) {
   (id, pieces_before) = (@trainee.id, @shift.till.mat.size)
-  change_if_shown(it => it.shift.make(move))
+  change_if_shown(it => it.make(move))
   if @trainee.id != id { return }
   if move is :pick_up(piece) and @shift.till.mat.size > pieces_before { sounds.lay_down(piece) }
 }

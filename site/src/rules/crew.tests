@@ -41,7 +41,7 @@ test "a newcomer isn't taken for someone who has gone" {
   crew.remove(2)
   crew.add("Bo")
   before = copy crew
-  crew.work_as(2, it => it.shift.make(:pick_up(:five_cents)))
+  crew.work_as(2, it => it.make(:pick_up(:five_cents)))
   crew.rename(2, "Cy")
   crew.choose(2)
   crew.remove(2)
@@ -65,7 +65,7 @@ test "whatever is done, each trainee has just her own moves, and the crew reads 
       :remove(id) => crew.remove(id)
       :pick_up(id) => {
         if crew.at_the_till().id == id { coins.get_or_insert(id, 0) += 1 }
-        crew.work_as(id, it => it.shift.make(:pick_up(:five_cents)))
+        crew.work_as(id, it => it.make(:pick_up(:five_cents)))
       }
     }
 

@@ -1,6 +1,7 @@
 import json
 import ./change { find_change }
-import ./shift { Move }
+import ./proposals { is_hard }
+import ./skills { Skill }
 
 // `choose` picks one of the figures on offer, and `count_out` lays down the change, give or take.
 type Choice = Int where 0 <= it < 4
@@ -17,18 +18,18 @@ table Miscount  | cents: Int {
 
 fn act(edit drill: Drill, step: Step) {
   match step {
-    :make(move) => drill.shift.make(move)
+    :make(move) => drill.make(move)
     :choose(choice) => {
       sale = drill.shift.till.sale else return
       question = drill.shift.visit.calls.next_question(sale) else return
       cents = question.choices(sale).get(choice) else return
-      drill.shift.make(:call(cents))
+      drill.make(:call(cents))
     }
     :count_out(miscount) => {
       sale = drill.shift.till.sale else return
       amount = sale.change + miscount.cents - worth(drill.shift.till.mat)
       pile = find_change(amount, drill.shift.till.drawer) else return
-      for piece in pile { drill.shift.make(:pick_up(piece)) }
+      for piece in pile { drill.make(:pick_up(piece)) }
     }
     :hand_over => drill.hand_over()
     :move_on(seed) => drill.move_on(seed)
@@ -68,4 +69,92 @@ test "a careless trainee's last four shifts are kept, each with the net of its m
 
   expect drill.results.map(it => it.number) == [6, 5, 4, 3]
   expect drill.results.map(it => it.discrepancy) == nets[..4]
+}
+
+fn work_shift(edit drill: Drill, miscounts: [Miscount], seed: Int) {
+  for index, miscount in miscounts {
+    act(edit drill, :count_out(miscount))
+    drill.hand_over()
+    drill.move_on(seed * 8 + index)
+  }
+}
+
+const faultless = List.filled(8, Miscount.right)
+
+// She has just cashed up the shift before `number`, and was told that all four are solid.
+fn solid_before(number: Int) -> Drill {
+  var learner = Learner {}, rng = random.new(number)
+  for skill in Skill.all {
+    for _ in 0..3 { learner.record(skill, :clean) }
+  }
+
+  var drill = Drill { shift: Shift(number - 1, learner, edit rng), learner }
+  work_shift(edit drill, faultless, number)
+  drill
+}
+
+test "only a practice shift that closes with praise leads to a test" {
+  var beginner = Drill(), slipped = solid_before(3), tested = solid_before(3)
+  slipped.start_next_shift(1)
+  work_shift(edit slipped, [Miscount.a_dollar_over] + faultless[1..], 1)
+  expect tested.offers_test()
+  tested.start_next_shift(1, is_test: true)
+  midway = copy tested
+  work_shift(edit tested, faultless, 1)
+  expect slipped.learner.weakest() is none and tested.learner.weakest() is none
+  for before in [beginner, slipped, midway, tested] {
+    var drill = copy before
+    drill.start_next_shift(1, is_test: true)
+    expect not before.offers_test() and drill == before
+  }
+}
+
+test "with every float, a test has two harder customers for each skill, in an order that varies" {
+  number = each(2..=6)
+  solid = solid_before(number)
+  var orders = Set<List<Skill>>()
+  for seed in 0..6 {
+    var drill = copy solid
+    drill.start_next_shift(seed, is_test: true)
+    for index in 0..8 {
+      (skill, till) = (drill.shift.visit.plan.skill, copy drill.shift.till)
+      sale = till.sale else panic("no sale is open")
+      expect skill.is_tested_by(sale) and drill.shift.visit.plan.reason == :stretch
+
+      // As in practice, a later drawer may have no shortage to cross a dollar with, or need a
+      // fistful of coins for every awkward total.
+      if index == 0 or skill is :extra | :count { expect is_hard(sale, skill, till.drawer) }
+      work_shift(edit drill, [:right], seed * 8 + index)
+    }
+
+    order = drill.shift.visits().map(it => it.plan.skill)
+    expect order.sorted_by(it => Int(it)) == Skill.all.flat_map(it => [it, it])
+    orders.add(order)
+  }
+
+  expect orders.size > 4
+}
+
+test "her latest finished test decides whether she's ready, however long ago it was" {
+  var drill = solid_before(3)
+  drill.start_next_shift(1, is_test: true)
+  work_shift(edit drill, faultless, 1)
+  for seed in 0..6 {
+    expect drill.is_ready
+    drill.start_next_shift(seed)
+    work_shift(
+      edit drill,
+      if seed < 3 { List.filled(8, Miscount.five_over) } else { faultless },
+      seed,
+    )
+  }
+
+  expect not drill.results.any(it => it.is_test) and drill.offers_test()
+  drill.start_next_shift(1, is_test: true)
+  work_shift(edit drill, [Miscount.a_dollar_over] + faultless[2..], 1)
+  act(edit drill, :count_out(:right))
+  drill.hand_over()
+  expect drill.is_ready and survives_a_reload(drill)
+  drill.move_on(1)
+  expect not drill.is_ready and survives_a_reload(drill)
 }

@@ -11,6 +11,7 @@ import ./proposals { propose_sales }
 import ./sale { Sale }
 import ./skills { Skill }
 import ./slips { Reading, read_count }
+import ./standby { allows }
 import ./till { Served, Till, handed_over, only_moved_pieces }
 
 pub const customers_a_shift = 8
@@ -27,6 +28,7 @@ pub data Visit {
 
 pub Visit is Json
 
+// `test_order` has the skill that each customer of a till test comes for. In practice it's empty.
 pub type Shift {
   pub readonly number: Int,
   pub readonly till: Till,
@@ -35,6 +37,7 @@ pub type Shift {
   abandoned: List<Count> = [],
   is_backing_up: Bool = false,
   is_cashed_up: Bool = false,
+  pub readonly test_order: List<Skill> = [],
 }
   // Each sale has its visit, and the drawer is only cashed up once the last customer has gone.
   claim @till.served.size == @earlier_visits.size + (if @till.sale is none { 1 } else { 0 })
@@ -44,23 +47,47 @@ pub type Shift {
   }
   // A figure that was never asked for would be read as a slip that no skill is marked for.
   claim if @till.sale is some(sale) { @visit.calls.could_be_asked_of(sale) }
+  // A test has two harder customers for each skill, and asks her no questions.
+  claim if not @test_order.is_empty() {
+    @test_order.size == customers_a_shift
+      and every skill in Skill.all { @test_order.count(it => it == skill) == 2 }
+      and @visit.plan == Plan { skill: @test_order[@earlier_visits.size], reason: :stretch }
+      and @visit.calls == Calls {}
+  }
+  claim every method { @number == old @number and @test_order == old @test_order }
 
 pub Shift is Json
 
-pub fn Shift.new(number: Int, learner: Learner, edit rng: Rng) -> Shift {
-  claim result.number == number and result.stage() == :counting
+pub fn Shift.new(number: Int, learner: Learner, edit rng: Rng, is_test: Bool = false) -> Shift {
+  claim result.number == number and result.is_test() == is_test and result.stage() == :counting
   claim result.till.drawer == float_for(number).pieces() and result.till.served.is_empty()
   claim result.till.mat.is_empty() and result.visit.calls == Calls {}
-  claim chosen_for(learner, result.visit.plan, result.till)
+  claim well_chosen(result, learner)
+
+  var test_order = List<Skill>()
+  if is_test {
+    test_order = Skill.all[..] + Skill.all
+    rng.shuffle(edit test_order)
+  }
 
   var till = Till(float_for(number).pieces())
-  visit = welcome(edit till, [], learner, edit rng)
-  Shift { number, till, visit }
+  visit = welcome(edit till, [], learner, edit rng, tested: test_order.first())
+  Shift { number, till, visit, test_order }
 }
 
-// Brings in someone who hasn't been in yet, with a sale that's chosen for the learner.
-fn welcome(edit till: Till, earlier: [Visit], learner: Learner, edit rng: Rng) -> Visit {
-  claim chosen_for(learner, result.plan, till)
+// Brings in someone who hasn't been in yet, with a sale that's chosen for the learner, or for the
+// skill that's being `tested`.
+fn welcome(
+  edit till: Till,
+  earlier: [Visit],
+  learner: Learner,
+  edit rng: Rng,
+  tested: Skill? = none,
+) -> Visit {
+  claim match tested {
+    some(skill) => result.plan == Plan { skill, reason: :stretch } and calls_for(skill, till)
+    none => chosen_for(learner, result.plan, till)
+  }
 
   // The sale calls for the planned skill, if the drawer can change any proposal that does.
   claim any propose_sales(_, planned, _, _) returned wanted {
@@ -74,7 +101,11 @@ fn welcome(edit till: Till, earlier: [Visit], learner: Learner, edit rng: Rng) -
 
   strangers = Customer.all.filter(it => earlier.all(visit => visit.customer != it))
   customer = rng.choice(strangers) else panic("there are more customers than a shift has")
-  plan = learner.plan(till.drawer, edit rng)
+  plan = match tested {
+    some(skill) => Plan { skill, reason: :stretch }
+    none => learner.plan(till.drawer, edit rng)
+  }
+
   wanted = propose_sales(customer, plan, till.drawer, edit rng)
   till.open_sale(wanted, customer.fill_basket(edit rng))
   Visit { customer, plan }
@@ -86,6 +117,25 @@ pub spec fn chosen_for(learner: Learner, plan: Plan, till: Till) -> Bool {
   learner.is_followed_by(plan)
     and if learner.can_try_again_from(till.drawer) { plan.skill.is_needed_for(sale) }
 }
+
+// The open sale calls for the skill, if the drawer allows it.
+spec fn calls_for(skill: Skill, till: Till) -> Bool {
+  sale = till.sale else return false
+  if allows(till.drawer, skill) { skill.is_needed_for(sale) }
+}
+
+pub spec fn well_chosen(shift: Shift, learner: Learner) -> Bool {
+  if shift.is_test() {
+    calls_for(shift.visit.plan.skill, shift.till)
+  } else {
+    chosen_for(learner, shift.visit.plan, shift.till)
+  }
+}
+
+pub fn Shift.is_test(self) -> Bool { not @test_order.is_empty() }
+
+// Until a test is cashed up, she gets no help and isn't told how it's going.
+pub fn Shift.is_unfinished_test(self) -> Bool { @is_test() and not @is_cashed_up }
 
 pub fn Shift.stage(self) -> Stage {
   claim (result == :counting) == (@till.sale is not none)
@@ -123,7 +173,7 @@ pub fn Shift.make(edit self, move: Move) {
   // Her figures are kept as she called them, until she starts again.
   claim if old @till.sale is some(sale) {
     @visit.calls == match move {
-      :call(cents) => after_calling(old @visit.calls, sale, cents)
+      :call(cents) if not @is_test() => after_calling(old @visit.calls, sale, cents)
       :start_again => Calls {}
       else => old @visit.calls
     }
@@ -131,7 +181,7 @@ pub fn Shift.make(edit self, move: Move) {
 
   sale = @till.sale else return
   match move {
-    :call(cents) => @visit.calls.answer(sale, cents)
+    :call(cents) => if not @is_test() { @visit.calls.answer(sale, cents) }
     :pick_up(piece) => @till.pick_up(piece)
     :put_back(position) => {
       if not (0 <= position < @till.mat.size) { return }
@@ -172,6 +222,7 @@ pub fn Shift.hand_over(edit self, edit learner: Learner) {
   }
 
   claim if old @stage() == :counting { marked_fairly(self, old learner, learner) }
+  spec is_practice = not old @is_test()
 
   // Only a count that set out from between two dollars can earn a tick for crossing one.
   claim if learner.recent(:dollar) != (old learner).recent(:dollar)
@@ -180,7 +231,7 @@ pub fn Shift.hand_over(edit self, edit learner: Learner) {
   }
 
   // Right change earns a tick for keeping count if it's $5 or more, and otherwise no mark for that.
-  claim if old @till.sale is some(sale) and worth(old @till.mat) == sale.change {
+  claim if is_practice and old @till.sale is some(sale) and worth(old @till.mat) == sale.change {
     if sale.change >= 500 {
       learner.recent(:count).last() == :clean
     } else {
@@ -189,7 +240,7 @@ pub fn Shift.hand_over(edit self, edit learner: Learner) {
   }
 
   // Wrong change always leaves something to try again.
-  claim if old @till.sale is some(sale) and worth(old @till.mat) != sale.change {
+  claim if is_practice and old @till.sale is some(sale) and worth(old @till.mat) != sale.change {
     any skill in Skill.all { learner.last_stumbled_on(skill) }
   }
 
@@ -206,6 +257,7 @@ pub fn Shift.hand_over(edit self, edit learner: Learner) {
   served = @till.hand_over()
   @visit.reading = read_count(served, @visit.calls, @abandoned)
   (@abandoned, @is_backing_up) = ([], false)
+  if @is_test() { return }
   record_marks(edit learner, @visit, served)
   prove if @visit.reading.stumbles.first() is some(slip) { learner.last_stumbled_on(slip.skill) }
 }
@@ -231,14 +283,17 @@ spec fn picked_rightly(skill: Skill, sale: Sale, calls: Calls) -> Bool {
 }
 
 // The sale that has just finished has a stumble exactly if its change was wrong. Each skill that
-// she stumbled on has that as its latest mark, and no other skill has gained one.
+// she stumbled on has that as its latest mark, and no other skill has gained one. In a test, her
+// marks wait for the cash-up.
 pub spec fn marked_fairly(shift: Shift, before: Learner, after: Learner) -> Bool {
   served = shift.till.just_served() else return false
   reading = shift.visit.reading
   reading.stumbles.is_empty() == (worth(served.given) == served.sale.change)
+    and if shift.is_test() { identical(after, before) }
     and every skill: Skill {
       if reading.stumbled_on(skill) {
-        after.last_stumbled_on(skill) and (skill == :count or skill.is_needed_for(served.sale))
+        (shift.is_test() or after.last_stumbled_on(skill))
+          and (skill == :count or skill.is_needed_for(served.sale))
       } else {
         after.recent(skill) == before.recent(skill) or not after.last_stumbled_on(skill)
       }
@@ -246,19 +301,26 @@ pub spec fn marked_fairly(shift: Shift, before: Learner, after: Learner) -> Bool
 }
 
 // Brings in the next customer, or cashes up after the last.
-pub fn Shift.move_on(edit self, learner: Learner, edit rng: Rng) {
+pub fn Shift.move_on(edit self, edit learner: Learner, edit rng: Rng) {
   claim moved_on(old self, self)
-  claim if old @stage() == :reviewing and @stage() == :counting {
-    chosen_for(learner, @visit.plan, @till)
-  }
+  claim if old @stage() == :reviewing and @stage() == :counting { well_chosen(self, learner) }
+  claim identical(learner, old learner) or finished_test(old self, self)
 
   if @stage() != :reviewing { return }
   if @is_on_last_customer() {
     @is_cashed_up = true
+    if @is_test() {
+      for index, visit in @visits() { record_marks(edit learner, visit, @till.served[index]) }
+    }
   } else {
     @earlier_visits.push(@visit)
-    @visit = welcome(edit @till, @earlier_visits, learner, edit rng)
+    tested = @test_order.get(@earlier_visits.size)
+    @visit = welcome(edit @till, @earlier_visits, learner, edit rng, tested: tested)
   }
+}
+
+pub spec fn finished_test(before: Shift, after: Shift) -> Bool {
+  before.is_unfinished_test() and after.is_test() and after.stage() == :cashed_up
 }
 
 // No money moves between customers, and the next one's count starts afresh.

@@ -14,7 +14,7 @@ fn work(number: Int, edit learner: Learner, intend: fn(Sale) -> Int) -> Shift {
     pile = find_change(intend(sale), shift.till.drawer) else right
     for piece in pile { shift.make(:pick_up(piece)) }
     shift.hand_over(edit learner)
-    shift.move_on(learner, edit rng)
+    shift.move_on(edit learner, edit rng)
   }
 
   shift
@@ -68,7 +68,7 @@ test "a shift goes on after the whole drawer has been given away" {
     expect find_change(open_sale(shift).change, shift.till.drawer) is not none
     for piece in copy shift.till.drawer { shift.make(:pick_up(piece)) }
     shift.hand_over(edit learner)
-    shift.move_on(learner, edit rng)
+    shift.move_on(edit learner, edit rng)
   }
 
   expect shift.stage() == :cashed_up
@@ -79,7 +79,7 @@ test "handing over or moving on twice counts once" (moves: List<Move>) {
   var shift = Shift(1, learner, edit rng)
   for move in moves { shift.make(move) }
   for _ in 0..2 { shift.hand_over(edit learner) }
-  for _ in 0..2 { shift.move_on(learner, edit rng) }
+  for _ in 0..2 { shift.move_on(edit learner, edit rng) }
   expect (shift.till.served.size, shift.customer_number()) == (1, 2)
   expect learner.recent(:rounding).size <= 1
 }
@@ -108,7 +108,7 @@ test "a second thought isn't held against her with the next customer" {
 
     // The old call could only be misread against another total that needs rounding.
     learner.record(:rounding, :stumble)
-    shift.move_on(learner, edit rng)
+    shift.move_on(edit learner, edit rng)
   }
 
   expect wobbles == [1, 0]
@@ -174,7 +174,7 @@ test "a stumble that can't be tried is still due in the next shift" {
 
     for piece in pile { shift.make(:pick_up(piece)) }
     shift.hand_over(edit learner)
-    shift.move_on(learner, edit rng)
+    shift.move_on(edit learner, edit rng)
     expect learner.recent(:dollar) == [:stumble] and not shift.till.drawer.any(it => it.is_silver())
   }
 
@@ -200,4 +200,58 @@ test "a customer for keeping count is owed $5, and a harder one $20, where the d
   expect (plan.reason == :stretch) == (ticks == 2)
   expect (sale.change >= 500) == (most >= 500)
   if plan.reason == :stretch { expect (sale.change >= 2000) == (most >= 2000) }
+}
+
+type FewMoves = List<Move> where it.size <= 4
+type Attempts = List<(FewMoves, Bool)> where it.size <= 8
+
+test "a test's marks are those that its sales would have earned in her head, in order" (
+  attempts: Attempts,
+  seed: u16,
+) {
+  var rng = random.new(seed), learner = Learner {}, in_practice = Learner {}
+  var shift = Shift(3, learner, edit rng, is_test: true)
+  for index in 0..8 {
+    (moves, ends_right) = attempts.get(index) else ([], true)
+    right = find_change(open_sale(shift).change, shift.till.drawer) else panic("there's no change")
+    mending: List<Move> = if ends_right {
+      [Move.start_again] + right.map(it => Move.pick_up(it))
+    } else {
+      []
+    }
+
+    // The twin is the same sale in practice, where she calls no figures.
+    var twin = Shift { ..shift, test_order: [] }
+    for move in moves + mending {
+      shift.make(move)
+      if move is not :call(_) { twin.make(move) }
+    }
+
+    twin.hand_over(edit in_practice)
+    shift.hand_over(edit learner)
+    expect learner == Learner {}
+    shift.move_on(edit learner, edit rng)
+  }
+
+  expect learner == in_practice
+  shift.move_on(edit learner, edit rng)
+  expect learner == in_practice
+}
+
+test "a test goes on with ordinary customers after the whole drawer has been given away" {
+  var rng = random.new(each(1..=3)), learner = Learner {}
+  var shift = Shift(3, learner, edit rng, is_test: true)
+  for _ in 0..customers_a_shift {
+    (skill, sale) = (shift.visit.plan.skill, open_sale(shift))
+    expect find_change(sale.change, shift.till.drawer) is not none
+    if shift.customer_number() > 1 {
+      expect skill.is_tested_by(sale) == could_try(skill, shift.till.drawer)
+    }
+
+    for piece in copy shift.till.drawer { shift.make(:pick_up(piece)) }
+    shift.hand_over(edit learner)
+    shift.move_on(edit learner, edit rng)
+  }
+
+  expect shift.stage() == :cashed_up and shift.till.discrepancy() == shift.till.net_mistakes()
 }
