@@ -1,6 +1,6 @@
 import test_tabs { BrowserTab, css, open_tab }
 import ./rules/samples { sale_of }
-import ./trainee { amounts, cash_due, move_on, open_with, serve }
+import ./trainee { amounts, cash_due, move_on, open_with, serve, work_shift }
 
 with test_tabs
 
@@ -74,13 +74,6 @@ test "a perfect shift balances, and the next has a fresh float with another shor
     == ["9 left", "none left", "9 left", "5 left", "8 left", "8 left"]
 }
 
-fn work_shift(tab: BrowserTab, mistakes: [Int]) {
-  for too_much in mistakes {
-    expect serve(tab, too_much: too_much) == too_much
-    move_on(tab)
-  }
-}
-
 fn open_after_two_clean_shifts() -> BrowserTab {
   tab = open_tab("/")
   for next in [2, 3] {
@@ -97,6 +90,7 @@ test "a shift of lost counts brings more practice, and no praise" {
   work_shift(tab, [1000; 8])
   expect tab.is_visible("The drawer is $80.00 short")
   expect tab.texts(css(".outlook")) == ["Next shift, expect more practice with keeping count."]
+  expect tab.texts(css(".next button")) == ["Start shift 4"]
 }
 
 test "she isn't praised for a shift with early slips, even if she's solid again by its end" {
@@ -105,6 +99,7 @@ test "she isn't praised for a shift with early slips, even if she's solid again 
   expect tab.is_visible("The drawer is balanced")
   expect tab.texts(css(".standing")) == List.filled(4, "Solid")
   expect tab.texts(css(".outlook")) == ["Next shift, aim for eight out of eight."]
+  expect tab.texts(css(".next button")) == ["Start shift 4"]
 }
 
 test "a clean shift with all four solid is praised" {

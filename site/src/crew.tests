@@ -12,7 +12,7 @@ fn at_the_till(tab: BrowserTab) -> Text { tab.texts(css("header .name")).join(""
 test "a first visit has one trainee" {
   tab = open_tab("/")
   expect at_the_till(tab) == "Trainee"
-  expect crew_rows(tab) == ["Trainee | 1 | {unseen}"]
+  expect crew_rows(tab) == ["Trainee | Still training | 1 | {unseen}"]
 }
 
 test "a new trainee starts as on a first visit, and each carries on where she left off" {
@@ -43,8 +43,8 @@ test "a new trainee starts as on a first visit, and each carries on where she le
   }
 
   expect crew_rows(tab) == [
-    "Tess | 1 | Getting there | Getting there | Not seen yet | Getting there",
-    "Heather 2 | 1 | Not seen yet | Shaky | Not seen yet | Not seen yet",
+    "Tess | Still training | 1 | Getting there | Getting there | Not seen yet | Getting there",
+    "Heather 2 | Still training | 1 | Not seen yet | Shaky | Not seen yet | Not seen yet",
   ]
 }
 
@@ -98,7 +98,7 @@ test "anyone else can be removed once that's confirmed, and a namesake starts fr
   tab.click("Back to the till")
   expect tab.screen() == heather
   add_trainee(tab, "Tess")
-  expect crew_rows(tab)[1..] == ["Tess | 1 | {unseen}"]
+  expect crew_rows(tab)[1..] == ["Tess | Still training | 1 | {unseen}"]
   expect tab.is_visible("What’s $22.37 in cash?")
 }
 

@@ -48,7 +48,8 @@ test "progress from before there was a crew opens as it was, with its way of cou
   expect (tab.count(css(".mark-clean")), tab.count(css(".mark-stumble"))) == (20, 2)
   expect tab.texts(css(".earlier li")) == ["7 of 8 right, $0.05 short"]
   expect tab.texts(css(".ways [aria-pressed=true]")) == [way] and not tab.is_visible(lost)
-  expect crew_rows(tab) == ["Trainee | 2 | Solid | Solid | Getting there | Getting there"]
+  expect crew_rows(tab)
+    == ["Trainee | Still training | 2 | Solid | Solid | Getting there | Getting there"]
   before = tab.screen()
   rename(tab, "Trainee", "Tess")
   tab.reload()

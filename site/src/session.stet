@@ -33,6 +33,7 @@ pub live shift = @trainee.drill.shift
 pub live learner = @trainee.drill.learner
 pub live results = @trainee.drill.results
 pub live counts_aloud = @trainee.drill.counts_aloud()
+pub live offers_test = @trainee.drill.offers_test()
 
 // Her first move gives the slot a value, which ends this even if the browser can't save it.
 pub live has_lost_progress = @saved.is_unreadable and @saved.found is none
@@ -63,7 +64,7 @@ pub fn hand_over() {
   (id, pile) = (@trainee.id, copy @shift.till.mat)
   change_if_shown(it => if it.shift.till.mat == pile { it.hand_over() })
   if @trainee.id != id { return }
-  if @shift.till.just_served() is some(served) { sounds.verdict(served.is_right()) }
+  if @shift.till.just_served() is some(served) { sounds.verdict(@shift.seems_right(served)) }
 }
 
 pub fn move_on() {
@@ -71,9 +72,9 @@ pub fn move_on() {
   change_if_shown(it => it.move_on(seed))
 }
 
-pub fn start_next_shift() {
+pub fn start_next_shift(is_test: Bool = false) {
   seed = fresh_seed()
-  change_if_shown(it => it.start_next_shift(seed))
+  change_if_shown(it => it.start_next_shift(seed, is_test: is_test))
 }
 
 pub fn choose(id: Int) { @saved.change(crew => crew.choose(id)) }

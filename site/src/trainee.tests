@@ -20,8 +20,8 @@ pub fn open_with(sale: Sale) -> BrowserTab {
   open_saved(`{"shift": ` + shift + `}`)
 }
 
-pub fn open_saved(progress: Str) -> BrowserTab {
-  tab = open_blank_tab()
+pub fn open_saved(progress: Str, browser: Str = "tab") -> BrowserTab {
+  tab = open_blank_tab(browser: browser)
   tab.store(:local, drill_key, progress)
   tab.visit("/")
   tab
@@ -109,10 +109,17 @@ pub fn choose(tab: BrowserTab, name: Str) {
   tab.click(css(".crew .name", text: name))
 }
 
-// Each row of the crew's list, such as "Tess | 2 | Solid | Shaky | Solid | Solid".
+// Each row of the crew's list, such as "Tess | Still training | 2 | Solid | Shaky | Solid | Solid".
 pub fn crew_rows(tab: BrowserTab) -> List<Text> {
   tab.click("Crew")
-  cells = tab.texts(css(".crew :is(.name, .shift, .standing)"))
+  cells = tab.texts(css(".crew :is(.name, .readiness, .shift, .standing)"))
   tab.click("Back to the till")
-  cells.chunks(6).map(row => row.join(" | "))
+  cells.chunks(7).map(row => row.join(" | "))
+}
+
+pub fn work_shift(tab: BrowserTab, mistakes: [Int]) {
+  for too_much in mistakes {
+    expect serve(tab, too_much: too_much) == too_much
+    move_on(tab)
+  }
 }

@@ -137,6 +137,9 @@ pub fn Shift.is_test(self) -> Bool { not @test_order.is_empty() }
 // Until a test is cashed up, she gets no help and isn't told how it's going.
 pub fn Shift.is_unfinished_test(self) -> Bool { @is_test() and not @is_cashed_up }
 
+// What the customer's face, the progress dots and the sound go by.
+pub fn Shift.seems_right(self, served: Served) -> Bool { @is_unfinished_test() or served.is_right() }
+
 pub fn Shift.stage(self) -> Stage {
   claim (result == :counting) == (@till.sale is not none)
   claim if result == :cashed_up { @till.served.size == 8 }

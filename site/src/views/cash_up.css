@@ -21,6 +21,9 @@ header {
 
 h2 { margin: 0; color: var(--tone); font-size: clamp(1.35rem, 4vw, 2rem); }
 .remark { margin: 0; font-size: 1rem; }
+.result { margin: 0.4rem 0 0; color: var(--ochre); font: 700 1.25rem var(--font-heading); }
+.passed { color: var(--gum); }
+.next { display: flex; flex-wrap: wrap; gap: 0.5rem; }
 
 ul {
   display: grid;

@@ -1,5 +1,5 @@
 // The end of a shift, when the drawer is counted and compared with the dockets.
-import ../rules/advice { balance, closing_remark }
+import ../rules/advice { balance, closing_remark, test_result }
 import ../rules/money { Piece, dollars, how_many, signed_dollars, worth }
 import ../rules/shift { Shift }
 import ../rules/till { Till }
@@ -16,10 +16,18 @@ pub view CashUp(shift: Shift) {
         <p class="caption">"Cashing up shift {shift.number}"</p>
         <h2>"The drawer is {balance(till.discrepancy())}"</h2>
         <p class="remark">{closing_remark(till)}</p>
+        if shift.is_test() {
+          <p class="result" class.passed={session.trainee.drill.is_ready}>{test_result(till)}</p>
+        }
       </div>
-      <button class="go" on.click={session.start_next_shift()}>
-        "Start shift {shift.number + 1}"
-      </button>
+      <div class="next">
+        <button class="go" on.click={session.start_next_shift()}>
+          "Start shift {shift.number + 1}"
+        </button>
+        if session.offers_test {
+          <button on.click={session.start_next_shift(is_test: true)}>"Take the till test"</button>
+        }
+      </div>
     </header>
     <Tally drawer={till.drawer}/>
     <Reckoning till={till}/>

@@ -1,25 +1,31 @@
 // The shop counter, and whatever is under it.
 import ../rules/shift { Shift }
-import ./debrief { Debrief }
+import ./debrief { Debrief, NoDebrief }
 import ./docket { Docket, Payment }
 import ./drawer { Drawer }
-import ./mat { CheckedMat, Mat }
+import ./mat { CheckedMat, Mat, UncheckedMat }
 
 pub view Counter(shift: Shift) {
   sale = shift.till.latest_sale() else return
   finished = shift.till.just_served()
+  is_test = shift.is_unfinished_test()
 
   <div class="counter" key={shift.customer_number()}>
-    <Docket sale={sale} is_over={finished is not none}/>
+    <Docket sale={sale} is_over={finished is not none and not is_test}/>
     <Payment sale={sale}/>
     if finished is some(served) {
-      <CheckedMat served={served}/>
+      if is_test { <UncheckedMat pile={served.given}/> } else { <CheckedMat served={served}/> }
     } else {
       <Mat sale={sale} calls={shift.visit.calls} pile={shift.till.mat}/>
     }
   </div>
   if finished is some(served) {
-    <Debrief served={served} reading={shift.visit.reading} is_last={shift.is_on_last_customer()}/>
+    is_last = shift.is_on_last_customer()
+    if is_test {
+      <NoDebrief is_last={is_last}/>
+    } else {
+      <Debrief served={served} reading={shift.visit.reading} is_last={is_last}/>
+    }
   } else {
     <Drawer pieces={shift.till.drawer}/>
   }

@@ -6,5 +6,7 @@ h2 { font-size: 1.4rem; outline: none; overflow-wrap: anywhere; }
 footer { display: flex; justify-content: space-between; }
 
 .name { font-weight: 700; text-align: start; white-space: pre-wrap; overflow-wrap: anywhere; }
-.here { display: block; color: var(--faded); font-weight: 400; }
+.here, .readiness { color: var(--faded); font-size: 0.8rem; font-weight: 400; white-space: nowrap; }
+.readiness { display: block; }
+.ready { color: var(--gum); font-weight: 700; }
 .changes { display: flex; gap: 0.3rem; }

@@ -8,7 +8,7 @@ import ../rules/skills { Skill }
 import ../session
 import ./noticeboard { StandingLabel }
 
-data Row { id: Int, name: Text, shift: Int, standings: List<Standing> }
+data Row { id: Int, name: Text, shift: Int, standings: List<Standing>, is_ready: Bool }
 Row is fields.Fields
 
 fn row_for(trainee: Trainee) -> Row {
@@ -17,6 +17,7 @@ fn row_for(trainee: Trainee) -> Row {
     name: trainee.name,
     shift: trainee.drill.shift.number,
     standings: Skill.all.map(skill => trainee.drill.learner.standing(skill)),
+    is_ready: trainee.drill.is_ready,
   }
 }
 
@@ -97,7 +98,10 @@ view Name(row: Row, on.choose) {
   is_at_the_till = row.id == session.trainee.id
 
   <button class="link name" aria-current={is_at_the_till} on.click={on.choose()}>{row.name}</button>
-  if is_at_the_till { <small class="here">"At the till"</small> }
+  if is_at_the_till { " " <small class="here">"(at the till)"</small> }
+  <span class="readiness" class.ready={row.is_ready}>
+    if row.is_ready { "Ready for the till" } else { "Still training" }
+  </span>
 }
 
 view Changes(row: Row, on.rename, on.remove) {

@@ -28,9 +28,22 @@ pub view Debrief(served: Served, reading: Reading, is_last: Bool) {
     }
     <footer>
       <p class="working">{working(served.sale)}</p>
-      <button class="go" autofocus aria-describedby="verdict remarks" on.click={session.move_on()}>
-        if is_last { "Cash up" } else { "Next customer" }
-      </button>
+      <MoveOn is_last={is_last}/>
     </footer>
   </section>
+}
+
+pub view NoDebrief(is_last: Bool) {
+  <section class="debrief paper" aria-label="Moving on">
+    <footer>
+      <p id="remarks" class="working">"You’ll hear how it went at the cash-up."</p>
+      <MoveOn is_last={is_last}/>
+    </footer>
+  </section>
+}
+
+view MoveOn(is_last: Bool) {
+  <button class="go" autofocus aria-describedby="verdict remarks" on.click={session.move_on()}>
+    if is_last { "Cash up" } else { "Next customer" }
+  </button>
 }

@@ -86,3 +86,11 @@ pub view CheckedMat(served: Served) {
     </p>
   </section>
 }
+
+// In a test, her pieces are left as they lay, with no figures and no verdict.
+pub view UncheckedMat(pile: [Piece]) {
+  <section class="mat" aria-label="Counting mat">
+    <div class="prompt" id="verdict"><h2>"Handed over"</h2></div>
+    <Track start={none} pile={pile} label="Your count"/>
+  </section>
+}

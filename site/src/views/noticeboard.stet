@@ -1,6 +1,6 @@
 // What's pinned up beside the till: the boss's note, and how the trainee is going.
 import icons { Icon }
-import ../rules/advice { balance, next_step, why_chosen }
+import ../rules/advice { balance, next_step, test_result, why_chosen }
 import ../rules/drill { ShiftResult }
 import ../rules/floats { float_for }
 import ../rules/learner { Learner, Standing, marks_kept }
@@ -22,6 +22,8 @@ pub view Noticeboard(shift: Shift, learner: Learner, results: [ShiftResult]) {
 }
 
 fn outlook(shift: Shift, learner: Learner) -> Text? {
+  if shift.is_unfinished_test() { return none }
+  if shift.is_test() { return test_result(shift.till) }
   if shift.stage() != :cashed_up { return why_chosen(shift.visit.plan, try shift.till.sale) }
   next_step(shift.till, learner, session.counts_aloud)
 }
@@ -78,6 +80,7 @@ view EarlierShifts(results: [ShiftResult]) {
     <ol>
       for earlier in results {
         <li value={earlier.number}>
+          if earlier.is_test { "Till test: " }
           "{earlier.sales_right} of {customers_a_shift} right, {balance(earlier.discrepancy)}"
         </li>
       }

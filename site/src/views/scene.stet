@@ -17,19 +17,19 @@ pub view Scene(shift: Shift, has_lost_progress: Bool) {
   sale = shift.till.latest_sale() else return
   (customer, number) = (shift.visit.customer, shift.customer_number())
   looks = look_of(customer)
-  finished = shift.till.just_served()
+  reaction = shift.till.just_served().map(served => mood_after(served, shift))
 
   <section class="scene hour-{number}" aria-label="Customer">
     <div class="sun" style.left="{30 + number * 7}%"></div>
     <Landscape class="land"/>
     <Parked key={number} class="parked" vehicle={looks.vehicle} paint={looks.shirt}/>
     <div key={number} class="visitor">
-      <Portrait class="portrait" looks={looks} mood={finished.map(mood_after) else :waiting}/>
+      <Portrait class="portrait" looks={looks} mood={reaction else :waiting}/>
       <div class="bubble">
         <h2 class="caption">"{customer.called}, {customer.role}"</h2>
         <p>
-          if finished is some(served) {
-            {farewell(served, number)}
+          if reaction is some(mood) {
+            {farewell(mood, number)}
           } else {
             {customer.greeting}
             if offer(sale) is some(words) { " " <b>{words}</b> }
@@ -49,12 +49,12 @@ fn offer(sale: Sale) -> Text? {
   if sale.has_extra() { "Hang on, I’ve got the {spoken(worth(sale.extra))}." } else { none }
 }
 
-fn mood_after(served: Served) -> Mood {
-  if served.is_right() { :pleased } else if served.mistake() < 0 { :puzzled } else { :cross }
+fn mood_after(served: Served, shift: Shift) -> Mood {
+  if shift.seems_right(served) { :pleased } else if served.mistake() < 0 { :puzzled } else { :cross }
 }
 
-fn farewell(served: Served, customer_number: Int) -> Text {
-  match mood_after(served) {
+fn farewell(mood: Mood, customer_number: Int) -> Text {
+  match mood {
     :puzzled => "That seems generous. Well, if you say so!"
     :cross => "Feels a bit light. I’ll be counting it again outside."
     else => thanks[customer_number % thanks.size]

@@ -26,6 +26,16 @@ hgroup p {
 .who button:hover { background: rgb(255 255 255 / 0.15); }
 .name { margin: 0; color: var(--wattle); font-weight: 700; white-space: pre-wrap; overflow-wrap: anywhere; }
 
+.testing {
+  flex: none;
+  margin: 0;
+  padding: 0.1rem 0.6rem;
+  border-radius: 0.3rem;
+  background: var(--wattle);
+  color: var(--ink);
+  font-weight: 700;
+}
+
 .progress p { margin: 0 0 0.2rem; font-size: 0.8rem; }
 .pips { display: flex; gap: 0.2rem; }
 .pips span { flex: 1; height: 0.4rem; border-radius: 1rem; background: rgb(255 255 255 / 0.2); }
@@ -45,7 +55,7 @@ button[aria-pressed="true"] { background: var(--cream); color: var(--ink); }
   header { column-gap: 0.3rem; padding-inline: 0.3rem; }
   hgroup, .who { flex-basis: 100%; }
   .who button { min-height: 1.8rem; padding: 0 0.6rem; font-size: 0.72rem; }
-  .name { font-size: 0.8rem; }
+  .name, .testing { font-size: 0.8rem; }
   hgroup p { display: none; }
   h1 { font-size: 1.05rem; }
   .progress p { font-size: 0.7rem; }

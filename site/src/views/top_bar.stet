@@ -13,10 +13,11 @@ pub view TopBar(name: Str, shift: Shift, on.crew, on.help) {
     <div class="who">
       <button on.click={on.crew()}><Icon name={icons.users}/>"Crew"</button>
       <p class="name">{name}</p>
+      if shift.is_test() { <p class="testing">"Till test"</p> }
     </div>
     <Progress shift={shift}/>
     <div class="tools">
-      <WayOfCounting/>
+      <WayOfCounting is_fixed={shift.is_unfinished_test()}/>
       <button
         class="icon"
         aria-label="Sound"
@@ -38,12 +39,12 @@ pub view TopBar(name: Str, shift: Shift, on.crew, on.help) {
   </header>
 }
 
-view WayOfCounting() {
+view WayOfCounting(is_fixed: Bool) {
   <div class="ways" role="group" aria-label="Way of counting">
-    <button aria-pressed={session.counts_aloud} on.click={session.set_counts_aloud(true)}>
+    <button disabled={is_fixed} aria-pressed={session.counts_aloud} on.click={session.set_counts_aloud(true)}>
       "Out loud"
     </button>
-    <button aria-pressed={not session.counts_aloud} on.click={session.set_counts_aloud(false)}>
+    <button disabled={is_fixed} aria-pressed={not session.counts_aloud} on.click={session.set_counts_aloud(false)}>
       "In my head"
     </button>
   </div>
@@ -54,7 +55,7 @@ view Progress(shift: Shift) {
     <p>"Shift {shift.number}, customer {shift.customer_number()} of {customers_a_shift}"</p>
     <div class="pips" aria-hidden="true">
       for index in 0..customers_a_shift {
-        was_right = shift.till.served.get(index)?.is_right()
+        was_right = shift.till.served.get(index).map(served => shift.seems_right(served))
         <span
           class.right={was_right == true}
           class.wrong={was_right == false}
