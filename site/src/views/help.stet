@@ -1,17 +1,19 @@
-// The lesson behind the drill, and its keys.
+// The lesson behind the drill, how the crew and the till test work, and the keys.
 import widgets/dialog
 import widgets/shortcuts
 import ../keys
 import ./track { Track }
 
-pub view Help(on.close) {
+pub view Help(is_in_test: Bool, on.close) {
   <dialog.Dialog class="help" aria-labelledby="help-title" on.close={on.close()}>
     <h2 id="help-title" tabindex="-1" autofocus>"How to count back change"</h2>
-    <Lesson/>
+    // The lesson would tell her how the total rounds.
+    if is_in_test { <p>"The lesson is put away until your test is cashed up."</p> } else { <Lesson/> }
     <p>
       "Any combination that makes the right change is accepted. Click a piece on the mat to put it back. "
       "A cross beside a skill is a slip that cost money, and an arrow is one that didn’t."
     </p>
+    <CrewAndTest/>
     <details>
       <summary>"Keys"</summary>
       <shortcuts.Sheet commands={keys.commands}/>
@@ -43,4 +45,26 @@ view Lesson() {
       <Track start={1400} pile={[:one_dollar, :five_dollars]} label="Counting after an extra coin"/>
     </li>
   </ol>
+}
+
+view CrewAndTest() {
+  <h3>"The crew"</h3>
+  <p>
+    "“Crew” lists up to twelve trainees, and shows who’s ready for the till. "
+    "Choose your name to carry on where you left off. "
+    "Your shift, drawer, marks and way of counting are your own, and only the sound is shared. "
+    "You can also add a trainee there, rename anyone, or remove someone who isn’t at the till."
+  </p>
+  <h3>"The till test"</h3>
+  <p>
+    "When a practice shift closes with all four skills solid and no wrong change, you can take the test as your next shift. "
+    "Two harder customers come for each skill, if the drawer allows. "
+    "You count in your head, and can put pieces back, but you can’t restart the test or leave it. "
+    "It waits for you through a reload, or someone else’s turn."
+  </p>
+  <p>
+    "Right or wrong, every customer thanks you and every dot goes green. "
+    "Your marks and your result come at the cash-up, and only eight out of eight passes. "
+    "Your latest finished test decides whether you’re ready for the till, and practice never changes that."
+  </p>
 }
