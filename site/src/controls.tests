@@ -1,7 +1,9 @@
 // The proofs begin at `Shift.make` and `Drill`'s methods. These test the controls that call them.
 import test_tabs { BrowserTab, css, open_tab }
 import ./rules/samples { sale_of }
-import ./trainee { add_trainee, choose, drill_key, lay_down, move_on, on_mat, open_with, serve }
+import ./trainee {
+  add_trainee, behind_the_back_of, choose, drill_key, lay_down, move_on, on_mat, open_with, serve,
+}
 
 with test_tabs
 
@@ -48,17 +50,6 @@ test "a key that's held down takes one piece" {
   tab.key_repeat("1")
   tab.key_up("1")
   expect on_mat(tab) == ["5c"]
-}
-
-// Does `act` in another tab, and `tab` doesn't hear of it.
-fn behind_the_back_of(tab: BrowserTab, act: fn(BrowserTab)) {
-  earlier = tab.stored(:local, drill_key)
-  other = open_tab("/")
-  act(other)
-  later = other.stored(:local, drill_key)
-  other.close()
-  tab.store(:local, drill_key, earlier)
-  tab.store(:local, drill_key, later, is_heard: false)
 }
 
 // Does `act` twice at once: the second time is in a tab that hasn't yet heard of the first.

@@ -4,8 +4,8 @@ import ./rules/change { find_change }
 import ./rules/crew { Crew }
 import ./rules/drill { Drill }
 import ./trainee {
-  add_trainee, amounts, cash_due, change_owed, choose, crew_rows, drill_key, lay_down, marks,
-  move_on, open_saved, serve, way, work_shift,
+  add_trainee, amounts, behind_the_back_of, cash_due, change_owed, choose, crew_rows, drill_key,
+  lay_down, marks, move_on, open_saved, serve, way, work_shift,
 }
 
 with test_tabs
@@ -164,4 +164,28 @@ test "the help explains the crew and the test, and has no lesson during one" {
   expect tab.texts(css(".help h3")) == ["The crew", "The till test"]
   expect tab.has_text(css(".help"), "Round the total") != is_test
   expect (tab.count(css(".help .figure")) == 0) == is_test
+}
+
+test "a tab that has fallen behind can't restart a test, leave it or change the way of counting" {
+  tab = open_at(after_shifts(2))
+  behind_the_back_of(tab, other => {
+    other.click("Take the till test")
+    lay_down(other, "5c")
+  })
+
+  saved = tab.stored(:local, drill_key)
+  tab.click(each("Take the till test", "Start shift 3", "In my head"))
+  expect tab.stored(:local, drill_key) == saved and tab.texts(css(".testing")) == ["Till test"]
+}
+
+test "two tabs that cash up a test at once add its marks once" {
+  var drill = after_shifts(2)
+  drill.start_next_shift(1, is_test: true)
+  for seed in 0..7 { serve_rightly(edit drill, seed) }
+  tab = open_at(drill)
+  expect serve(tab, too_much: 1000) == 1000
+  behind_the_back_of(tab, move_on)
+  saved = tab.stored(:local, drill_key)
+  move_on(tab)
+  expect tab.stored(:local, drill_key) == saved and tab.count(css(".mark-stumble")) == 1
 }

@@ -1,6 +1,6 @@
 // What the page tests do at the counter.
 import json
-import test_tabs { BrowserTab, css, open_blank_tab, role }
+import test_tabs { BrowserTab, css, open_blank_tab, open_tab, role }
 import ./rules/change { find_change }
 import ./rules/floats { float_for }
 import ./rules/money { Piece }
@@ -122,4 +122,15 @@ pub fn work_shift(tab: BrowserTab, mistakes: [Int]) {
     expect serve(tab, too_much: too_much) == too_much
     move_on(tab)
   }
+}
+
+// Does `act` in another tab, and `tab` doesn't hear of it.
+pub fn behind_the_back_of(tab: BrowserTab, act: fn(BrowserTab)) {
+  earlier = tab.stored(:local, drill_key)
+  other = open_tab("/")
+  act(other)
+  later = other.stored(:local, drill_key)
+  other.close()
+  tab.store(:local, drill_key, earlier)
+  tab.store(:local, drill_key, later, is_heard: false)
 }
