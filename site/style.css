@@ -43,6 +43,9 @@ button { touch-action: manipulation; }
   box-shadow: 0 0.15rem 0.4rem rgb(0 0 0 / 0.35);
 }
 
+/* A question may have a long name in it. */
+dialog.confirm { overflow-wrap: anywhere; }
+
 .caption {
   margin: 0;
   color: var(--faded);

@@ -1,33 +1,14 @@
 import json
 import test_tabs { BrowserTab, css }
-import ./rules/change { find_change }
 import ./rules/crew { Crew }
 import ./rules/drill { Drill }
+import ./rules/samples { after_shifts, serve_rightly }
 import ./trainee {
   add_trainee, amounts, behind_the_back_of, cash_due, change_owed, choose, crew_rows, drill_key,
   lay_down, marks, move_on, open_saved, serve, way, work_shift,
 }
 
 with test_tabs
-
-fn serve_rightly(edit drill: Drill, seed: Int) {
-  sale = drill.shift.till.sale else panic("no sale is open")
-  pile = find_change(sale.change, drill.shift.till.drawer) else panic("there's no change")
-  for piece in pile { drill.make(:pick_up(piece)) }
-  drill.hand_over()
-  drill.move_on(seed)
-}
-
-// She has cashed up this many faultless shifts. The third, if there is one, was a test.
-fn after_shifts(shifts: Int) -> Drill {
-  var drill = Drill()
-  for number in 1..=shifts {
-    drill.start_next_shift(number, is_test: number == 3)
-    for index in 0..8 { serve_rightly(edit drill, number * 8 + index) }
-  }
-
-  drill
-}
 
 fn open_at(drill: Drill) -> BrowserTab { open_saved(json.encode(Crew(drill))) }
 

@@ -2,6 +2,9 @@
 .crew { width: min(68rem, 100vw - 1rem); max-width: none; }
 .crew :global(:is(div, table, thead, tr, th, td)) { --row-background: transparent; background: none; }
 
+/* Without this, the table would scroll sideways on a tablet. */
+.crew :global(thead :is(th, th *)) { white-space: normal; }
+
 h2 { font-size: 1.4rem; outline: none; overflow-wrap: anywhere; }
 footer { display: flex; justify-content: space-between; }
 
