@@ -60,7 +60,7 @@ test "progress from before there was a crew opens as it was, with its way of cou
 }
 
 test "she's told that her progress couldn't be read, until she makes a move" {
-  tab = open_saved(each("oops", "", `{"shift": 7}`))
+  tab = open_saved(each("oops", "", `{"shift": 7}`, `{"trainees": [], "on_duty": 0, "next_id": 2}`))
   expect tab.is_visible("Shift 1, customer 1 of 8") and tab.is_visible(lost)
   tab.click(each("Take 5c", "$22.35", "No change to give"))
   expect not tab.is_visible(lost)

@@ -41,16 +41,16 @@ pub live has_lost_progress = @saved.is_unreadable and @saved.found is none
 // Another tab may have moved on before this one has heard. A press then only brings this one up to
 // date, since it was meant for the trainee and the sale on the screen.
 fn change_if_shown(make_change: pure fn(edit Drill)) {
-  (id, shown) = (@trainee.id, copy @shift)
-  @saved.change(crew => crew.work_as(id, it => if it.shift.is_on_same_sale_as(shown) {
-    make_change(edit it)
-  }))
+  shown = copy @shift
+  change_if_at_the_till(it => if it.shift.is_on_same_sale_as(shown) { make_change(edit it) })
 }
 
-pub fn set_counts_aloud(is_on: Bool) {
+fn change_if_at_the_till(make_change: pure fn(edit Drill)) {
   id = @trainee.id
-  @saved.change(crew => crew.work_as(id, it => it.set_counts_aloud(is_on)))
+  @saved.change(crew => crew.work_as(id, make_change))
 }
+
+pub fn set_counts_aloud(is_on: Bool) { change_if_at_the_till(it => it.set_counts_aloud(is_on)) }
 
 pub fn make(move: Move) {
   (id, pieces_before) = (@trainee.id, @shift.till.mat.size)

@@ -60,7 +60,8 @@ pub fn next_step(till: Till, learner: Learner, counts_aloud: Bool) -> Text {
 
 // What takes the place of `next_step` when a till test closes.
 pub fn test_result(till: Till) -> Text {
-  claim (result == "Passed. Ready for the till.") == every served in till.served { worth(served.given) == served.sale.change }
+  claim (result == "Passed. Ready for the till.")
+    == every served in till.served { worth(served.given) == served.sale.change }
 
   if till.sales_right() == till.served.size { return "Passed. Ready for the till." }
   "Not yet: {till.sales_right()} of {till.served.size} right."

@@ -138,7 +138,15 @@ pub fn Shift.is_test(self) -> Bool { not @test_order.is_empty() }
 pub fn Shift.is_unfinished_test(self) -> Bool { @is_test() and not @is_cashed_up }
 
 // What the customer's face, the progress dots and the sound go by.
-pub fn Shift.seems_right(self, served: Served) -> Bool { @is_unfinished_test() or served.is_right() }
+pub fn Shift.seems_right(self, served: Served) -> Bool {
+  claim if @is_test() and @stage() != :cashed_up {
+    result
+  } else {
+    result == (worth(served.given) == served.sale.change)
+  }
+
+  @is_unfinished_test() or served.is_right()
+}
 
 pub fn Shift.stage(self) -> Stage {
   claim (result == :counting) == (@till.sale is not none)

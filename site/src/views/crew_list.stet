@@ -30,7 +30,8 @@ pub view CrewList(on.close) {
   live columns = [
     data_table.column("name", "Name", sortable: false, cell_class: "wrap"),
     data_table.column("shift", "Shift", sortable: false),
-  ] + Skill.all.map(skill => data_table.column(skill.name, skill.title, has_data: false))
+  ]
+    + Skill.all.map(skill => data_table.column(skill.name, skill.title, has_data: false))
     + [data_table.actions_column("Changes", width: 176)]
   live table = data_table.table(session.trainees.map(row_for), row => "{row.id}", @columns)
 
@@ -77,7 +78,11 @@ pub view CrewList(on.close) {
         match field {
           "name" => <Name row={row} on.choose={choose(row.id)}/>
           "shift" => <span class="shift">"{row.shift}"</span>
-          "actions" => <Changes row={row} on.rename={ask_for_name(:renaming(row))} on.remove={remove(row)}/>
+          "actions" => <Changes
+            row={row}
+            on.rename={ask_for_name(:renaming(row))}
+            on.remove={remove(row)}
+          />
           else => if Skill.from_name(field) is some(skill) {
             <StandingLabel standing={row.standings[Int(skill)]}/>
           }
@@ -89,7 +94,12 @@ pub view CrewList(on.close) {
       <button class="go" on.click={on.close()}>"Back to the till"</button>
     </footer>
     if @naming is some(naming) {
-      <NameForm naming={naming} refusal={@refusal} on.name={give_name(naming, value)} on.close={@naming = none}/>
+      <NameForm
+        naming={naming}
+        refusal={@refusal}
+        on.name={give_name(naming, value)}
+        on.close={@naming = none}
+      />
     }
   </dialog.Dialog>
 }
@@ -118,12 +128,16 @@ view NameForm(naming: Naming, refusal: Refusal?, on.name: Text, on.close) {
 
   <dialog.Dialog class="naming" aria-labelledby="naming-title" on.close={on.close()}>
     <form on.submit={on.name(@typed)}>
-      <h2 id="naming-title">if naming is :renaming(row) { "Rename {row.name}" } else { "New trainee" }</h2>
+      <h2 id="naming-title">
+        if naming is :renaming(row) { "Rename {row.name}" } else { "New trainee" }
+      </h2>
       <label>"Name" <input autofocus autocomplete="off" value={edit @typed}/></label>
       if refusal is some(refused) { <p class="alert danger" role="alert">{refused.reason}</p> }
       <footer>
         <button type="button" on.click={on.close()}>"Cancel"</button>
-        <button class="go">if naming is :newcomer { "Add" } else { "Save" }</button>
+        <button class="go">
+          if naming is :newcomer { "Add" } else { "Save" }
+        </button>
       </footer>
     </form>
   </dialog.Dialog>

@@ -8,7 +8,11 @@ pub view Help(is_in_test: Bool, on.close) {
   <dialog.Dialog class="help" aria-labelledby="help-title" on.close={on.close()}>
     <h2 id="help-title" tabindex="-1" autofocus>"How to count back change"</h2>
     // The lesson would tell her how the total rounds.
-    if is_in_test { <p>"The lesson is put away until your test is cashed up."</p> } else { <Lesson/> }
+    if is_in_test {
+      <p>"The lesson is put away until your test is cashed up."</p>
+    } else {
+      <Lesson/>
+    }
     <p>
       "Any combination that makes the right change is accepted. Click a piece on the mat to put it back. "
       "A cross beside a skill is a slip that cost money, and an arrow is one that didn’t."

@@ -50,7 +50,13 @@ fn offer(sale: Sale) -> Text? {
 }
 
 fn mood_after(served: Served, shift: Shift) -> Mood {
-  if shift.seems_right(served) { :pleased } else if served.mistake() < 0 { :puzzled } else { :cross }
+  if shift.seems_right(served) {
+    :pleased
+  } else if served.mistake() < 0 {
+    :puzzled
+  } else {
+    :cross
+  }
 }
 
 fn farewell(mood: Mood, customer_number: Int) -> Text {

@@ -41,10 +41,18 @@ pub view TopBar(name: Str, shift: Shift, on.crew, on.help) {
 
 view WayOfCounting(is_fixed: Bool) {
   <div class="ways" role="group" aria-label="Way of counting">
-    <button disabled={is_fixed} aria-pressed={session.counts_aloud} on.click={session.set_counts_aloud(true)}>
+    <button
+      disabled={is_fixed}
+      aria-pressed={session.counts_aloud}
+      on.click={session.set_counts_aloud(true)}
+    >
       "Out loud"
     </button>
-    <button disabled={is_fixed} aria-pressed={not session.counts_aloud} on.click={session.set_counts_aloud(false)}>
+    <button
+      disabled={is_fixed}
+      aria-pressed={not session.counts_aloud}
+      on.click={session.set_counts_aloud(false)}
+    >
       "In my head"
     </button>
   </div>
@@ -55,7 +63,11 @@ view Progress(shift: Shift) {
     <p>"Shift {shift.number}, customer {shift.customer_number()} of {customers_a_shift}"</p>
     <div class="pips" aria-hidden="true">
       for index in 0..customers_a_shift {
-        was_right = shift.till.served.get(index).map(served => shift.seems_right(served))
+        was_right = if shift.till.served.get(index) is some(served) {
+          shift.seems_right(served)
+        } else {
+          none
+        }
         <span
           class.right={was_right == true}
           class.wrong={was_right == false}
