@@ -1,6 +1,7 @@
 import test_tabs { BrowserTab, css, open_blank_tab, open_tab }
 import ./trainee {
-  add_trainee, crew_rows, drill_key, figures, lay_down, on_mat, open_saved, rename,
+  add_trainee, choose, crew_rows, drill_key, figures, lay_down, marks, on_mat, open_saved, rename,
+  work_shift,
 }
 
 with test_tabs
@@ -57,6 +58,32 @@ test "progress from before there was a crew opens as it was, with its way of cou
   lay_down(tab, "5c")
   tab.reload()
   expect on_mat(tab) == ["5c", "$2", "5c"] and tab.texts(css(".ways [aria-pressed=true]")) == [way]
+}
+
+// The page wrote this before there was a safe. Bo is at the till, and Tess is midway through a
+// test.
+const crew_save: [u8] = embed "crew_save.json"
+
+test "a crew from before there was a safe opens as it was, and a test carries on" {
+  tab = open_saved(crew_save.utf8_lossy())
+  expect tab.is_visible("Shift 1, customer 3 of 8") and tab.is_visible("Noreen, grey nomad")
+  expect tab.texts(css(".docket dd, .payment .cash")) == ["$15.93", "$15.93", "$20"]
+  expect on_mat(tab) == ["10c"] and marks(tab).size == 3 and not tab.is_visible(lost)
+  expect tab.texts(css(".notes .stock")) == ["3 left", "6 left", "6 left", "1 left", "none left"]
+  expect crew_rows(tab) == [
+    "Tess | Still training | 3 | Solid | Solid | Solid | Solid",
+    "Bo | Still training | 1 | Not seen yet | Shaky | Not seen yet | Getting there",
+  ]
+  choose(tab, "Tess")
+  expect tab.is_visible("Till test") and tab.is_visible("Shift 3, customer 5 of 8")
+  expect tab.texts(css(".docket dd, .payment .cash")) == ["$4.11", "$4.11", "$10", "10c"]
+  expect on_mat(tab) == ["5c"] and marks(tab).size == 29
+  expect tab.texts(css(".notes .stock")) == ["5 left", "5 left", "5 left", "3 left", "none left"]
+  tab.click("Put back 5c")
+  work_shift(tab, [0; 4])
+  expect tab.texts(css(".result")) == ["Passed. Ready for the till."]
+  expect tab.texts(css(".reckoning dt"))
+    == ["Opening float", "Dockets", "Rounding", "Should be there", "Counted", "Discrepancy"]
 }
 
 test "she's told that her progress couldn't be read, until she makes a move" {
