@@ -9,7 +9,7 @@ import ./money { Piece, how_many, worth }
 import ./shift {
   Move, Shift, customers_a_shift, finished_test, marked_fairly, moved_on, well_chosen,
 }
-import ./till { handed_over, only_moved_pieces }
+import ./till { dropped, handed_over, only_moved_pieces }
 
 // Everyone meets the same first customer, so nothing needs saving until she has done something.
 const first_seed = 9
@@ -51,11 +51,16 @@ pub type Drill {
   claim every method {
     if @shift.is_unfinished_test() { identical(@learner, old @learner) }
   }
+  // Nothing comes back from the safe during a shift.
+  claim every method {
+    if @shift.number == old @shift.number { (old @shift.till.safe).is_prefix_of(@shift.till.safe) }
+  }
 
 pub Drill is Json
 
 pub fn Drill.new() -> Drill {
   claim not result.is_ready and not result.shift.is_test() and result.counts_aloud()
+  claim result.shift.till.safe.is_empty()
 
   var rng = random.new(first_seed)
   Drill { shift: Shift(1, Learner {}, edit rng) }
@@ -68,6 +73,15 @@ pub fn Drill.set_counts_aloud(edit self, is_on: Bool) {
 }
 
 pub fn Drill.make(edit self, move: Move) { @shift.make(move) }
+
+pub fn Drill.drop_in_safe(edit self) {
+  claim dropped(old @shift.till, @shift.till)
+
+  // A drop earns no mark, and leaves her figures as they are.
+  claim identical(self, Drill { ..old self, shift: @shift }) and @shift.visit == old @shift.visit
+
+  @shift.drop_in_safe()
+}
 
 pub fn Drill.hand_over(edit self) {
   claim if old @shift.stage() == :counting {
@@ -144,6 +158,7 @@ pub fn Drill.start_next_shift(edit self, seed: Int, is_test: Bool = false) {
       and @shift.number == kept.number + 1
       and @shift.is_test() == is_test
       and @shift.till.served.is_empty()
+      and @shift.till.safe.is_empty()
       and @shift.till.drawer == float_for(@shift.number).pieces()
   } else {
     identical(self, old self)

@@ -5,7 +5,15 @@ import ./skills { Skill }
 
 // `choose` picks one of the figures on offer, and `count_out` lays down the change, give or take.
 type Choice = Int where 0 <= it < 4
-type Step = make(Move) | choose(Choice) | count_out(Miscount) | hand_over | move_on(seed: u16)
+
+type Step =
+  | make(Move)
+  | choose(Choice)
+  | count_out(Miscount)
+  | drop_in_safe
+  | hand_over
+  | move_on(seed: u16)
+
 type Steps = List<Step> where it.size <= 30
 
 table Miscount  | cents: Int {
@@ -31,6 +39,7 @@ fn act(edit drill: Drill, step: Step) {
       pile = find_change(amount, drill.shift.till.drawer) else return
       for piece in pile { drill.make(:pick_up(piece)) }
     }
+    :drop_in_safe => drill.drop_in_safe()
     :hand_over => drill.hand_over()
     :move_on(seed) => drill.move_on(seed)
   }
@@ -69,6 +78,25 @@ test "a careless trainee's last four shifts are kept, each with the net of its m
 
   expect drill.results.map(it => it.number) == [6, 5, 4, 3]
   expect drill.results.map(it => it.discrepancy) == nets[..4]
+}
+
+test "with a drop for every customer, each sale can be changed and the drawer balances" {
+  var drill = Drill()
+  for number in 1..=10 {
+    expect drill.shift.till.safe.is_empty()
+    for index in 0..8 {
+      drill.drop_in_safe()
+      work_shift(edit drill, [:right], number * 8 + index)
+      expect survives_a_reload(drill)
+    }
+
+    till = copy drill.shift.till
+    expect till.sales_right() == 8 and till.discrepancy() == 0 and worth(till.safe) >= 5000
+    expect worth(till.drawer) + worth(till.safe) == till.float + till.takings()
+    drill.start_next_shift(number, is_test: drill.offers_test())
+  }
+
+  expect drill.is_ready
 }
 
 fn work_shift(edit drill: Drill, miscounts: [Miscount], seed: Int) {

@@ -24,6 +24,12 @@ pub fn Piece.is_silver(self) -> Bool { @cents < dollar }
 
 pub fn Piece.is_note(self) -> Bool { @cents >= 5 * dollar }
 
+pub fn Piece.is_big_note(self) -> Bool {
+  claim result == (self is :fifty_dollars | :hundred_dollars)
+
+  @cents >= 50 * dollar
+}
+
 pub fn worth(pieces: [Piece]) -> Int { pieces.sum(piece => piece.cents) }
 
 pub fn how_many(pieces: [Piece], kind: Piece) -> Int { pieces.count(piece => piece == kind) }

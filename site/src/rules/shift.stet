@@ -12,7 +12,7 @@ import ./sale { Sale }
 import ./skills { Skill }
 import ./slips { Reading, read_count }
 import ./standby { allows }
-import ./till { Served, Till, handed_over, only_moved_pieces }
+import ./till { Served, Till, dropped, handed_over, only_moved_pieces }
 
 pub const customers_a_shift = 8
 
@@ -55,13 +55,16 @@ pub type Shift {
       and @visit.calls == Calls {}
   }
   claim every method { @number == old @number and @test_order == old @test_order }
+  claim every method { (old @till.safe).is_prefix_of(@till.safe) }
 
 pub Shift is Json
 
 pub fn Shift.new(number: Int, learner: Learner, edit rng: Rng, is_test: Bool = false) -> Shift {
   claim result.number == number and result.is_test() == is_test and result.stage() == :counting
   claim result.till.drawer == float_for(number).pieces() and result.till.served.is_empty()
-  claim result.till.mat.is_empty() and result.visit.calls == Calls {}
+  claim result.till.mat.is_empty()
+    and result.till.safe.is_empty()
+    and result.visit.calls == Calls {}
   claim well_chosen(result, learner)
 
   var test_order = List<Skill>()
@@ -225,6 +228,15 @@ fn Shift.abandon_count(edit self) {
   }
 }
 
+// This isn't a `Move`, since it's no part of her count. It doesn't even part two pieces that go
+// back in a row.
+pub fn Shift.drop_in_safe(edit self) {
+  claim dropped(old @till, @till)
+  claim identical(self, Shift { ..old self, till: @till })
+
+  @till.drop_in_safe()
+}
+
 pub fn Shift.hand_over(edit self, edit learner: Learner) {
   claim if old @stage() == :counting {
     handed_over(old @till, @till) and @stage() == :reviewing
@@ -338,6 +350,7 @@ pub spec fn finished_test(before: Shift, after: Shift) -> Bool {
 pub spec fn moved_on(before: Shift, after: Shift) -> Bool {
   if before.stage() != :reviewing { return identical(after, before) }
   after.till.drawer == before.till.drawer
+    and after.till.safe == before.till.safe
     and after.till.served == before.till.served
     and after.till.mat.is_empty()
     and if before.till.served.size == customers_a_shift {

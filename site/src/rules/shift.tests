@@ -1,6 +1,7 @@
 import ./change { find_change }
 import ./money { fewest_pieces, worth }
 import ./sale { Sale }
+import ./samples { pieces, sale_of }
 
 fn open_sale(shift: Shift) -> Sale { shift.till.sale else panic("no sale is open") }
 
@@ -93,6 +94,31 @@ test "pieces that go back in a row are one second thought" {
   ]
   for move in moves { shift.make(move) }
   expect shift.abandoned.map(attempt => worth(attempt.pile)) == [15, 100]
+}
+
+test "a drop isn't a second thought, and doesn't make two of one" {
+  var rng = random.new(3)
+  var shift = Shift(1, Learner {}, edit rng)
+  for piece in pieces([5, 10, 5000]) { shift.make(:pick_up(piece)) }
+  shift.make(:put_back(2))
+  shift.drop_in_safe()
+  shift.make(:put_back(1))
+  expect worth(shift.till.safe) == 5000
+  expect shift.abandoned.map(attempt => worth(attempt.pile)) == [5015]
+}
+
+test "stepping over the dollar isn't a wobble if the drop left no way to stop on it" {
+  // Of $50.10, the 10c alone reaches the dollar only if the $50 note follows it.
+  stepping = pieces([50, 20, 20, 20, 200, 200, 500, 2000, 2000])
+  var till = Till(stepping + pieces([10, 5000])), learner = Learner {}
+  till.open_sale([sale_of([4990], [10000])], [])
+  plan = Plan { skill: :dollar, reason: :first_look }
+  var shift = Shift { number: 1, till, visit: Visit { customer: :dazza, plan } }
+  drops = each(true, false)
+  if drops { shift.drop_in_safe() }
+  for piece in stepping { shift.make(:pick_up(piece)) }
+  shift.hand_over(edit learner)
+  expect learner.recent(:dollar) == [if drops { :clean } else { :wobble }]
 }
 
 test "a second thought isn't held against her with the next customer" {
@@ -254,4 +280,33 @@ test "a test goes on with ordinary customers after the whole drawer has been giv
   }
 
   expect shift.stage() == :cashed_up and shift.till.discrepancy() == shift.till.net_mistakes()
+}
+
+type ManyMoves = List<Move> where it.size <= 12
+
+test "drops at every step of a count leave her with the same marks" (
+  moves: ManyMoves,
+  ends_right: Bool,
+  seed: u16,
+) {
+  var rng = random.new(seed), learner = Learner {}, without_drops = Learner {}
+  var shift = Shift(1, learner, edit rng)
+  var twin = copy shift
+  right = find_change(open_sale(shift).change, shift.till.drawer) else panic("there's no change")
+  mending: List<Move> = if ends_right {
+    [Move.start_again] + right.map(it => Move.pick_up(it))
+  } else {
+    []
+  }
+
+  // Only the twin would still have a $50 note to pick up.
+  for move in moves.filter(it => it != :pick_up(:fifty_dollars)) + mending {
+    shift.drop_in_safe()
+    shift.make(move)
+    twin.make(move)
+  }
+
+  shift.hand_over(edit learner)
+  twin.hand_over(edit without_drops)
+  expect shift.visit == twin.visit and learner == without_drops
 }

@@ -24,12 +24,13 @@ pub type Till {
   pub readonly float: Int,
   pub readonly drawer: List<Piece>,
   pub readonly mat: List<Piece> = [],
+  pub readonly safe: List<Piece> = [],
   pub readonly sale: Sale? = none,
   pub readonly served: List<Served> = [],
   example: List<Piece> = [],
 }
   // Every cent is the float, a sale's cash total, or change that was owed and not given.
-  claim worth(@drawer) + worth(@mat)
+  claim worth(@drawer) + worth(@mat) + worth(@safe)
     == @float + @served.sum(it => it.sale.due) + @served.sum(it => it.sale.change - worth(it.given))
   // The open sale can be changed, if need be by putting back what's on the mat.
   claim if @sale is some(sale) {
@@ -40,12 +41,16 @@ pub type Till {
   claim if @sale is none { @mat.is_empty() }
   // No mistake can be hidden by changing the float, or the record of an earlier sale.
   claim every method { @float == old @float and (old @served).is_prefix_of(@served) }
+  // Only big notes go in the safe, only a drop puts them there, and they never come back.
+  claim every piece in @safe { piece.is_big_note() }
+  claim every method except [drop_in_safe] { @safe == old @safe }
+  claim every method { (old @safe).is_prefix_of(@safe) }
 
 pub Till is Json
 
 pub fn Till.new(float: [Piece]) -> Till {
   claim result.drawer == float and result.float == worth(float)
-  claim result.sale is none and result.served.is_empty()
+  claim result.sale is none and result.served.is_empty() and result.safe.is_empty()
 
   Till { float: worth(float), drawer: float }
 }
@@ -103,10 +108,63 @@ pub fn Till.put_all_back(edit self) {
 }
 
 pub spec fn only_moved_pieces(before: Till, after: Till) -> Bool {
-  after.sale == before.sale and after.served == before.served and every kind: Piece {
-    how_many(after.drawer, kind) + how_many(after.mat, kind)
-      == how_many(before.drawer, kind) + how_many(before.mat, kind)
+  after.sale == before.sale
+    and after.served == before.served
+    and after.safe == before.safe
+    and every kind: Piece {
+      how_many(after.drawer, kind) + how_many(after.mat, kind)
+        == how_many(before.drawer, kind) + how_many(before.mat, kind)
+    }
+}
+
+// The drawer's big notes go, apart from any that the open sale's change can't be made without.
+pub fn Till.drop_in_safe(edit self) {
+  claim dropped(old self, self)
+
+  while @spare_note() is some((position, example)) {
+    @safe.push(@drawer.remove(position))
+    @example = example
   }
+}
+
+pub fn Till.can_drop(self) -> Bool {
+  claim result == has_spare_note(self)
+
+  @spare_note() is not none
+}
+
+// Where a big note lies in the drawer, and a way to make the change without it.
+fn Till.spare_note(self) -> (Int, List<Piece>)? {
+  sale = try @sale
+  at_hand = @drawer + @mat
+  for position, piece in @drawer {
+    if not piece.is_big_note() { continue }
+    left = at_hand[..position] + at_hand[position + 1..]
+    example = count_back(sale.change, left) else continue
+    return (position, example)
+  }
+
+  none
+}
+
+spec fn has_spare_note(till: Till) -> Bool {
+  sale = till.sale else return false
+  any position, piece in till.drawer {
+    piece.is_big_note() and can_make(sale.change, till.drawer.without(position) + till.mat)
+  }
+}
+
+// The safe gained just what the drawer lost, and that was every big note that could be spared.
+pub spec fn dropped(before: Till, after: Till) -> Bool {
+  if not has_spare_note(before) { return identical(after, before) }
+  after.sale == before.sale
+    and after.served == before.served
+    and after.mat == before.mat
+    and not has_spare_note(after)
+    and every kind: Piece {
+      how_many(after.drawer, kind) + how_many(after.safe, kind)
+        == how_many(before.drawer, kind) + how_many(before.safe, kind)
+    }
 }
 
 // The customer leaves with what's on the mat, right or wrong.
@@ -136,6 +194,7 @@ pub spec fn handed_over(before: Till, after: Till) -> Bool {
     and served.given == before.mat
     and after.served == before.served + [served]
     and after.drawer == before.drawer + served.sale.tendered + served.sale.extra
+    and after.safe == before.safe
     and worth(served.example) == served.sale.change
     and every kind: Piece {
       how_many(served.example, kind) <= how_many(before.drawer, kind) + how_many(before.mat, kind)
@@ -152,7 +211,7 @@ pub fn Till.docket_totals(self) -> Int { @served.sum(it => it.sale.total()) }
 
 pub fn Till.takings(self) -> Int { @served.sum(it => it.sale.due) }
 
-pub fn Till.expected(self) -> Int { @float + @takings() }
+pub fn Till.expected(self) -> Int { @float + @takings() - worth(@safe) }
 
 pub fn Till.net_mistakes(self) -> Int {
   claim result == @served.sum(it => it.sale.change - worth(it.given))
