@@ -106,8 +106,15 @@ fn go_round_again(tab: BrowserTab) {
 }
 
 test "no control acts on a customer who isn't on the screen" {
-  control =
-    each("Take $1", "Put back 5c", "Start again", "Hand it over", "Next customer", "Start shift 2")
+  control = each(
+    "Take $1",
+    "Put back 5c",
+    "Start again",
+    "Safe drop",
+    "Hand it over",
+    "Next customer",
+    "Start shift 2",
+  )
   tab = open_tab("/")
   lay_down(tab, "5c")
   if control == "Next customer" { tab.press("h") }
@@ -128,7 +135,7 @@ test "a pile that isn't on the screen isn't handed over" {
 }
 
 test "a move in a tab that still shows someone else only brings it up to date" {
-  control = each("Take 5c", "$22.35", "No change to give", "In my head")
+  control = each("Take 5c", "$22.35", "No change to give", "In my head", "Safe drop")
 
   // They're both new, so they have the same first customer.
   tab = open_tab("/")

@@ -70,6 +70,7 @@ test "a crew from before there was a safe opens as it was, and a test carries on
   expect tab.texts(css(".docket dd, .payment .cash")) == ["$15.93", "$15.93", "$20"]
   expect on_mat(tab) == ["10c"] and marks(tab).size == 3 and not tab.is_visible(lost)
   expect tab.texts(css(".notes .stock")) == ["3 left", "6 left", "6 left", "1 left", "none left"]
+  expect tab.is_enabled("Safe drop") and tab.texts(css(".safe p")).is_empty()
   expect crew_rows(tab) == [
     "Tess | Still training | 3 | Solid | Solid | Solid | Solid",
     "Bo | Still training | 1 | Not seen yet | Shaky | Not seen yet | Getting there",
@@ -79,6 +80,7 @@ test "a crew from before there was a safe opens as it was, and a test carries on
   expect tab.texts(css(".docket dd, .payment .cash")) == ["$4.11", "$4.11", "$10", "10c"]
   expect on_mat(tab) == ["5c"] and marks(tab).size == 29
   expect tab.texts(css(".notes .stock")) == ["5 left", "5 left", "5 left", "3 left", "none left"]
+  expect tab.is_enabled("Safe drop") and tab.texts(css(".safe p")).is_empty()
   tab.click("Put back 5c")
   work_shift(tab, [0; 4])
   expect tab.texts(css(".result")) == ["Passed. Ready for the till."]

@@ -59,6 +59,8 @@ pub fn make(move: Move) {
   if move is :pick_up(piece) and @shift.till.mat.size > pieces_before { sounds.lay_down(piece) }
 }
 
+pub fn drop_in_safe() { change_if_shown(it => it.drop_in_safe()) }
+
 pub fn hand_over() {
   if @shift.stage() != :counting { return }
   (id, pile) = (@trainee.id, copy @shift.till.mat)

@@ -2,9 +2,12 @@
 import json
 import test_tabs { BrowserTab, css, open_blank_tab, open_tab, role }
 import ./rules/change { find_change }
+import ./rules/customers { Customer }
 import ./rules/floats { float_for }
+import ./rules/learner { Plan, Reason }
 import ./rules/money { Piece }
 import ./rules/sale { Sale }
+import ./rules/shift { Visit }
 import ./rules/skills { Mark, Skill }
 import ./rules/till { Till }
 
@@ -15,9 +18,24 @@ pub const drill_key = "counting-back.drill"
 pub fn open_with(sale: Sale) -> BrowserTab {
   var till = Till(float_for(1).pieces())
   till.open_sale([sale], [])
-  visit = `{"customer": "dazza", "plan": {"skill": "rounding", "reason": "first_look"}}`
-  shift = `{"number": 1, "till": ` + json.encode(till) + `, "visit": ` + visit + `}`
-  open_saved(`{"shift": ` + shift + `}`)
+  open_at_till(till)
+}
+
+// Opens the page on this till's open sale, in shift 1.
+pub fn open_at_till(till: Till, is_test: Bool = false) -> BrowserTab {
+  order: List<Skill> = if is_test { Skill.all[..] + Skill.all } else { [] }
+  reason = if is_test { Reason.stretch } else { Reason.first_look }
+  var visits = List.filled_by(till.served.size + 1, index => Visit {
+    customer: Customer.all[index],
+    plan: Plan { skill: order.get(index) else :rounding, reason },
+  })
+  fields = [
+    `"number": 1, "till": ` + json.encode(till),
+    `"visit": ` + json.encode(visits.pop()),
+    `"earlier_visits": ` + json.encode(visits),
+    `"test_order": ` + json.encode(order),
+  ]
+  open_saved(`{"shift": {` + fields.join(", ") + `}}`)
 }
 
 pub fn open_saved(progress: Str, browser: Str = "tab") -> BrowserTab {

@@ -58,6 +58,9 @@ view Reckoning(till: Till) {
       <div><dt>"Opening float"</dt><dd>{dollars(till.float)}</dd></div>
       <div><dt>"Dockets"</dt><dd>{signed_dollars(till.docket_totals())}</dd></div>
       <div><dt>"Rounding"</dt><dd>{signed_dollars(till.takings() - till.docket_totals())}</dd></div>
+      if not till.safe.is_empty() {
+        <div><dt>"To the safe"</dt><dd>{signed_dollars(-worth(till.safe))}</dd></div>
+      }
       <div class="sum"><dt>"Should be there"</dt><dd>{dollars(till.expected())}</dd></div>
       <div><dt>"Counted"</dt><dd>{dollars(worth(till.drawer))}</dd></div>
       <div class="sum discrepancy">

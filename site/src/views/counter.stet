@@ -4,6 +4,7 @@ import ./debrief { Debrief, NoDebrief }
 import ./docket { Docket, Payment }
 import ./drawer { Drawer }
 import ./mat { CheckedMat, Mat, UncheckedMat }
+import ./safe { Safe }
 
 pub view Counter(shift: Shift) {
   sale = shift.till.latest_sale() else return
@@ -28,5 +29,6 @@ pub view Counter(shift: Shift) {
     }
   } else {
     <Drawer pieces={shift.till.drawer}/>
+    <Safe till={shift.till} is_test={is_test}/>
   }
 }

@@ -4,8 +4,8 @@
   --sun-top: 6%;
   position: relative;
 
-  /* The scene takes what the counter and the drawer leave of the window. */
-  height: clamp(7.5rem, 100dvh - 35.8rem, 15rem);
+  /* The scene takes what the counter, the drawer and the safe leave of the window. */
+  height: clamp(7.5rem, 100dvh - 38.3rem, 15rem);
   margin-inline: 0.4rem;
   overflow: hidden;
   border: 0.35rem solid #e9dcc0;
