@@ -15,7 +15,19 @@
 
 .net b { margin-left: 1rem; }
 
-/* A phone has room for the change and the mistake, but not for what led to them. */
+/* A phone has no room for the total or the payment, and her slips go on a line below their sale. */
 @media (max-width: 760px) {
-  .ledger :global(tr > :is(:nth-child(2), :nth-child(3), :nth-child(6))) { display: none; }
+  .ledger :global(:is(table, thead, tbody)) { display: block; }
+
+  .ledger :global(tr) {
+    display: grid;
+    grid-template-columns: repeat(4, minmax(0, 1fr));
+    padding-block: 0.4rem;
+    border-bottom: 1px solid rgb(0 0 0 / 0.1);
+  }
+
+  .ledger :global(tr > :is(th, td)) { padding: 0; border: 0; box-shadow: none; }
+  .ledger :global(tr > :is(:nth-child(2), :nth-child(3))) { display: none; }
+  .ledger :global(tr > :nth-child(6)) { grid-area: 2 / 1 / auto / -1; white-space: normal; }
+  .ledger :global(tbody tr > :nth-child(6)) { color: var(--ochre); }
 }
