@@ -139,12 +139,12 @@ test "a test's marks are added once, at the cash-up, and bring a second try in t
   expect tab.is_visible("You stumbled on keeping count, so here’s another go.")
 }
 
-test "the help explains the crew and the test, and has no lesson during one" {
+test "the help explains the safe, the crew and the test, and has no lesson during one" {
   tab = open_at(after_shifts(2))
   is_test = each(true, false)
   tab.click(if is_test { "Take the till test" } else { "Start shift 3" })
   tab.click("How to count back")
-  expect tab.texts(css(".help h3")) == ["The crew", "The till test"]
+  expect tab.texts(css(".help h3")) == ["The safe", "The crew", "The till test"]
   expect tab.has_text(css(".help"), "Round the total") != is_test
   expect (tab.count(css(".help .figure")) == 0) == is_test
 }

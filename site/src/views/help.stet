@@ -1,4 +1,4 @@
-// The lesson behind the drill, how the crew and the till test work, and the keys.
+// The lesson behind the drill, how the safe, the crew and the till test work, and the keys.
 import widgets/dialog
 import widgets/shortcuts
 import ../keys
@@ -17,6 +17,7 @@ pub view Help(is_in_test: Bool, on.close) {
       "Any combination that makes the right change is accepted. Click a piece on the mat to put it back. "
       "A cross beside a skill is a slip that cost money, and an arrow is one that didn’t."
     </p>
+    <SafeDrop/>
     <CrewAndTest/>
     <details>
       <summary>"Keys"</summary>
@@ -49,6 +50,15 @@ view Lesson() {
       <Track start={1400} pile={[:one_dollar, :five_dollars]} label="Counting after an extra coin"/>
     </li>
   </ol>
+}
+
+view SafeDrop() {
+  <h3>"The safe"</h3>
+  <p>
+    "Don’t leave big notes in the drawer. “Safe drop” sends its $50 and $100 notes to the safe, as often as you like, and is never a slip. "
+    "It leaves the mat and the customer’s payment alone, and a note stays if this customer’s change can’t be made without it. "
+    "Nothing comes back during the shift. At the cash-up, the safe’s total is taken off what should be there."
+  </p>
 }
 
 view CrewAndTest() {
