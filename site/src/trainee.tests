@@ -29,6 +29,7 @@ pub fn open_at_till(till: Till, is_test: Bool = false) -> BrowserTab {
     customer: Customer.all[index],
     plan: Plan { skill: order.get(index) else :rounding, reason },
   })
+
   fields = [
     `"number": 1, "till": ` + json.encode(till),
     `"visit": ` + json.encode(visits.pop()),

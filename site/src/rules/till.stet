@@ -1,6 +1,6 @@
 // The till through one shift. Money moves only here, so the claims on Till hold for the whole page.
 import json { Json }
-import ./change { can_make, count_back }
+import ./change { can_make, count_back, is_within }
 import ./money { Piece, how_many, worth }
 import ./sale { Line, Sale }
 
@@ -121,9 +121,24 @@ pub spec fn only_moved_pieces(before: Till, after: Till) -> Bool {
 pub fn Till.drop_in_safe(edit self) {
   claim dropped(old self, self)
 
+  // No note is held back from change that it's too big for.
+  claim if @sale is some(sale) {
+    every note in @drawer { note.cents < 5000 or note.cents <= sale.change }
+  }
+
   while @spare_note() is some((position, example)) {
+    invariant identical(self, old self) or has_spare_note(old self)
+    invariant only_dropped_notes(old self, self)
+
     @safe.push(@drawer.remove(position))
     @example = example
+  }
+
+  // The example can't have a note that's worth more than the change.
+  prove every note in @drawer {
+    if @sale is some(sale) and note.cents > sale.change { is_change_without(note, @example, self) }
+  } by {
+    prove how_many(@example, note) * note.cents <= worth(@example)
   }
 }
 
@@ -135,11 +150,31 @@ pub fn Till.can_drop(self) -> Bool {
 
 // Where a big note lies in the drawer, and a way to make the change without it.
 fn Till.spare_note(self) -> (Int, List<Piece>)? {
+  claim (result is not none) == has_spare_note(self)
+  claim if result is some((position, pile)) {
+    @drawer.get(position) is some(note)
+      and note.is_big_note()
+      and is_change_without(note, pile, self)
+  }
+
   sale = try @sale
   at_hand = @drawer + @mat
   for position, piece in @drawer {
+    invariant every note in @drawer[..position] {
+      not (note.is_big_note() and can_do_without(note, self))
+    }
+
     if not piece.is_big_note() { continue }
     left = at_hand[..position] + at_hand[position + 1..]
+    prove every kind: Piece {
+      how_many(left, kind) + (if kind == piece { 1 } else { 0 })
+        == how_many(@drawer, kind) + how_many(@mat, kind)
+    }
+
+    prove every pile: List<Piece> {
+      is_change_without(piece, pile, self) == (worth(pile) == sale.change and is_within(pile, left))
+    }
+
     example = count_back(sale.change, left) else continue
     return (position, example)
   }
@@ -148,19 +183,34 @@ fn Till.spare_note(self) -> (Int, List<Piece>)? {
 }
 
 spec fn has_spare_note(till: Till) -> Bool {
+  any note in till.drawer { note.is_big_note() and can_do_without(note, till) }
+}
+
+spec fn can_do_without(spare: Piece, till: Till) -> Bool {
+  any pile: List<Piece> { is_change_without(spare, pile, till) }
+}
+
+// The pile makes the open sale's change from the drawer and the mat, with this piece to spare.
+spec fn is_change_without(spare: Piece, pile: [Piece], till: Till) -> Bool {
   sale = till.sale else return false
-  any position, piece in till.drawer {
-    piece.is_big_note() and can_make(sale.change, till.drawer.without(position) + till.mat)
+  worth(pile) == sale.change and every kind: Piece {
+    how_many(pile, kind) + (if kind == spare { 1 } else { 0 })
+      <= how_many(till.drawer, kind) + how_many(till.mat, kind)
   }
 }
 
-// The safe gained just what the drawer lost, and that was every big note that could be spared.
+// Every big note that could be spared has gone to the safe.
 pub spec fn dropped(before: Till, after: Till) -> Bool {
   if not has_spare_note(before) { return identical(after, before) }
+  only_dropped_notes(before, after) and not has_spare_note(after)
+}
+
+// The safe gained just what the drawer lost.
+spec fn only_dropped_notes(before: Till, after: Till) -> Bool {
   after.sale == before.sale
     and after.served == before.served
     and after.mat == before.mat
-    and not has_spare_note(after)
+    and before.safe.is_prefix_of(after.safe)
     and every kind: Piece {
       how_many(after.drawer, kind) + how_many(after.safe, kind)
         == how_many(before.drawer, kind) + how_many(before.safe, kind)
