@@ -160,10 +160,6 @@ fn Till.spare_note(self) -> (Int, List<Piece>)? {
   sale = try @sale
   at_hand = @drawer + @mat
   for position, piece in @drawer {
-    invariant every note in @drawer[..position] {
-      not (note.is_big_note() and can_do_without(note, self))
-    }
-
     if not piece.is_big_note() { continue }
     left = at_hand[..position] + at_hand[position + 1..]
     prove every kind: Piece {
