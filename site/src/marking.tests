@@ -1,0 +1,100 @@
+// Which skill a slip is put down to. On a first visit, $22.37 is paid with $30.
+import test_tabs { BrowserTab, css, open_tab }
+import ./rules/samples { sale_of }
+import ./trainee { lay_down, marks, move_on, open_with }
+
+with test_tabs
+
+const right_change = "5c 20c 20c 20c $2 $5"
+const go_no_further = "Keep counting until you reach $30, and go no further."
+const missed_dollar = "The silver didn’t land on a dollar. From $22.35, it’s 65c to $23."
+
+fn open_and_pick(figure: Str) -> BrowserTab {
+  tab = open_tab("/")
+  tab.click(figure)
+  tab
+}
+
+fn hand_over(tab: BrowserTab, labels: Str) {
+  lay_down(tab, labels)
+  tab.click("Hand it over")
+}
+
+fn remarks(tab: BrowserTab) -> List<Text> { tab.texts(css("#verdict h2, #remarks p")) }
+
+fn expect_a_clean_count(tab: BrowserTab) {
+  expect tab.is_visible("Spot on") and tab.texts(css("#remarks b")) == ["A clean count"]
+  expect marks(tab) == ["rounding clean", "dollar clean", "count clean"]
+}
+
+test "ending between dollars after landing on one is a stumble on keeping count" {
+  (given, verdict) = each(
+    ("5c 20c 20c 20c $2 $5 10c", "10c too much"),
+    ("$5 $2 20c 20c 20c 5c 10c", "10c too much"),
+    ("5c 20c 20c 20c $1 20c 20c 20c 20c 10c $5", "10c too little"),
+  )
+  tab = open_and_pick("$22.35")
+  hand_over(tab, given)
+  expect remarks(tab) == [verdict, go_no_further]
+  expect marks(tab) == ["rounding clean", "count stumble"]
+  expect tab.texts(css("#skill-dollar .standing")) == ["Not seen yet"]
+  move_on(tab)
+  expect tab.is_visible("You stumbled on keeping count, so here’s another go.")
+}
+
+test "in her head, landing on a dollar goes by the start that's guessed" {
+  tab = open_and_pick("In my head")
+  hand_over(tab, "{right_change} 10c")
+  expect remarks(tab) == ["10c too much", go_no_further] and marks(tab) == ["count stumble"]
+}
+
+test "landing on a dollar goes by the start that she picked, even a wrong one" {
+  tab = open_and_pick("$22.40")
+  hand_over(tab, "20c 20c 20c $2 $5 10c")
+  expect tab.is_visible("5c too much") and marks(tab) == ["rounding stumble", "count stumble"]
+}
+
+test "going on past the payment is a stumble on keeping count, even in a small sale" {
+  tab = open_with(sale_of([1935], [2000]))
+  hand_over(tab, "5c 20c 20c 20c 10c")
+  expect tab.is_visible("10c too much") and marks(tab) == ["count stumble"]
+}
+
+test "a stray coin that goes back after she landed on a dollar is no wobble" {
+  tab = open_and_pick("$22.35")
+  lay_down(tab, "{right_change} 10c")
+  tab.click("Put back 10c")
+  tab.click("Hand it over")
+  expect_a_clean_count(tab)
+}
+
+test "a note that goes back with no silver on the mat is no wobble" {
+  tab = open_and_pick("$22.35")
+  lay_down(tab, "$10")
+  starts_again = each(false, true)
+  tab.click(if starts_again { "Start again" } else { "Put back $10" })
+  if starts_again { tab.click("$22.35") }
+  hand_over(tab, right_change)
+  expect_a_clean_count(tab)
+}
+
+test "a count that never lands on a dollar, or ends a whole one out, is a stumble on crossing" {
+  (given, advice) = each(
+    ("5c 20c 20c $2 $5", missed_dollar),
+    ("$2 $5", missed_dollar),
+    ("5c 20c 20c 20c $1 $5", "The count slipped by a whole dollar."),
+  )
+  tab = open_and_pick("$22.35")
+  hand_over(tab, given)
+  expect tab.has_text(css(".stumble p"), advice)
+  expect marks(tab) == ["rounding clean", "dollar stumble"]
+}
+
+test "gold that goes down before the silver has reached a dollar is a wobble, once it's put back" {
+  tab = open_and_pick("$22.35")
+  lay_down(tab, "5c 20c $2")
+  tab.click("Put back $2")
+  hand_over(tab, "20c 20c $2 $5")
+  expect remarks(tab) == ["Spot on", missed_dollar]
+  expect marks(tab) == ["rounding clean", "dollar wobble", "count clean"]
+}
