@@ -44,6 +44,19 @@ pub fn read_count(served: Served, calls: Calls, abandoned: [Count]) -> Reading {
   // Keeping count has no wobbles.
   claim not result.wobbles.has(:lost_count)
 
+  // Only a count that never landed on a dollar is told that it didn't.
+  claim if result.stumbles.has(:missed_dollar) { not has_landed(served.sale, calls, served.given) }
+  claim if result.wobbles.has(:missed_dollar) {
+    any attempt in abandoned { not has_landed(served.sale, attempt.calls, attempt.pile) }
+  }
+
+  // Going back with no silver on the mat earns no wobble for crossing a dollar.
+  claim if result.wobbles.has(:missed_dollar) or result.wobbles.has(:dollar_out) {
+    any attempt in abandoned {
+      any piece in attempt.pile { piece.cents < 100 }
+    }
+  }
+
   var reading = Reading {}
   var harmless = abandoned.flat_map(attempt => caught_slips(served, attempt))
   if served.is_right() {
@@ -63,6 +76,13 @@ pub fn read_count(served: Served, calls: Calls, abandoned: [Count]) -> Reading {
 
 spec fn could_happen_in(sale: Sale, slips: [Slip]) -> Bool {
   every slip in slips { slip == :lost_count or slip.skill.is_needed_for(sale) }
+}
+
+// A piece brought her count to a whole dollar. It starts from her own figures, and from the right
+// ones where she picked none.
+spec fn has_landed(sale: Sale, calls: Calls, pile: [Piece]) -> Bool {
+  start = calls.start else ((calls.cash_total(sale) else sale.due) - worth(sale.extra))
+  any laid in 1..=pile.size { (start + worth(pile[..laid])) % 100 == 0 }
 }
 
 pub spec fn Reading.stumbled_on(self, skill: Skill) -> Bool {

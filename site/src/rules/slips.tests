@@ -244,3 +244,32 @@ test "a slip is put down to its own skill, or to one that gives the same change"
     }
   }
 }
+
+// These go up to $5, so most are silver, and a count often lands on a dollar or just misses one.
+type SmallPiece = Int where 0 <= it <= 6
+type SmallPile = List<SmallPiece> where 1 <= it.size <= 10
+
+test "a count that ends between dollars lost count if it had landed on one, and else missed it" (
+  kinds: SmallPile,
+) {
+  pile = kinds.map(kind => Piece.all[kind])
+  rounded_up_by = each(0, 5)
+  for ending in 5..100 by 5 {
+    sale = sale_of([2000 + ending + 2], [5000])
+    start = sale.due + rounded_up_by
+    calls = Calls { total: start }
+    var figure = start, had_landed = false
+    for piece in pile {
+      figure += piece.cents
+      had_landed = had_landed or figure % 100 == 0
+    }
+
+    if figure % 100 == 0 or worth(pile) == sale.change { continue }
+    expect stumbles(sale, pile.map(it => it.cents), calls: calls)
+        .filter(it => it.skill != :rounding)
+      == [if had_landed { Slip.lost_count } else { Slip.missed_dollar }]
+    if had_landed or not pile.any(it => it.cents < 100) {
+      expect wobbles(sale, pile.map(it => it.cents), calls: calls).all(it => it.skill == :rounding)
+    }
+  }
+}
