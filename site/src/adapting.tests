@@ -57,7 +57,9 @@ test "with the silver gone, the second try is at extra coins every time" {
   for _ in 0..10 {
     tab = open_with(sale_of([1720], [2000], extra: [200]))
     tab.click("$17.20")
-    lay_down(tab, "5c 10c 20c ".repeat(9))
+
+    // In this order, the count never lands on a dollar.
+    lay_down(tab, "5c ".repeat(9) + "10c 20c ".repeat(9))
     tab.click("Hand it over")
     expect tab.is_visible("$1.65 too little") and marks(tab) == ["dollar stumble", "extra stumble"]
     move_on(tab)

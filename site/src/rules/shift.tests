@@ -191,9 +191,10 @@ test "a stumble that can't be tried is still due in the next shift" {
   var rng = random.new(3), learner = Learner {}
   var shift = Shift(1, learner, edit rng)
   while shift.stage() != :cashed_up {
-    // She gives away all the silver with the first customer, and is careful after that.
+    // She gives the first customer all the silver, in an order that never lands on a dollar from
+    // $5.70, and is careful after that.
     pile = if shift.customer_number() == 1 {
-      shift.till.drawer.filter(it => it.is_silver())
+      pieces([20, 5, 10]).flat_map(coin => List.filled(9, coin))
     } else {
       find_change(open_sale(shift).change, shift.till.drawer) else panic("there's no change")
     }

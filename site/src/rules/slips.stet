@@ -68,6 +68,8 @@ pub fn read_count(served: Served, calls: Calls, abandoned: [Count]) -> Reading {
 
   // One remark on each skill is enough.
   for slip in harmless {
+    invariant every wobble in reading.wobbles { harmless.has(wobble) }
+
     if slip != :lost_count and not reading.mentions(slip.skill) { reading.wobbles.push(slip) }
   }
 
@@ -78,11 +80,14 @@ spec fn could_happen_in(sale: Sale, slips: [Slip]) -> Bool {
   every slip in slips { slip == :lost_count or slip.skill.is_needed_for(sale) }
 }
 
-// A piece brought her count to a whole dollar. It starts from her own figures, and from the right
-// ones where she picked none.
+// A piece brought her running count to a whole dollar.
 spec fn has_landed(sale: Sale, calls: Calls, pile: [Piece]) -> Bool {
-  start = calls.start else ((calls.cash_total(sale) else sale.due) - worth(sale.extra))
-  any laid in 1..=pile.size { (start + worth(pile[..laid])) % 100 == 0 }
+  any laid in 1..=pile.size { (own_start(sale, calls) + worth(pile[..laid])) % 100 == 0 }
+}
+
+// This goes by her own figures, and by the right ones where she picked none.
+spec fn own_start(sale: Sale, calls: Calls) -> Int {
+  calls.start else ((calls.cash_total(sale) else sale.due) - worth(sale.extra))
 }
 
 pub spec fn Reading.stumbled_on(self, skill: Skill) -> Bool {
@@ -111,6 +116,11 @@ pub fn Reading.mark(self, skill: Skill, served: Served, calls: Calls) -> Mark? {
 }
 
 fn caught_slips(served: Served, attempt: Count) -> List<Slip> {
+  claim if result.has(:missed_dollar) { not has_landed(served.sale, attempt.calls, attempt.pile) }
+  claim if result.has(:missed_dollar) or result.has(:dollar_out) {
+    any piece in attempt.pile { piece.cents < 100 }
+  }
+
   if had_gone_wrong(served, attempt.pile) {
     explain(served.sale, attempt, is_finished: false)
   } else {
@@ -160,17 +170,29 @@ fn landing(sale: Sale, reached: Int, is_finished: Bool) -> Landing {
 fn explain(sale: Sale, attempt: Count, is_finished: Bool = true) -> List<Slip> {
   claim if is_finished and worth(attempt.pile) != sale.change { not result.is_empty() }
   claim if attempt.calls.could_be_asked_of(sale) { could_happen_in(sale, result) }
+  claim if result.has(:missed_dollar) { not has_landed(sale, attempt.calls, attempt.pile) }
 
   counted = worth(attempt.pile)
   starts = possible_starts(sale, attempt.calls)
   start =
     starts.min_by(it => it.doubt(sale, counted, is_finished)) else panic("there's always a start")
 
-  was_crossing = sale.crosses_dollar() and counted > 0
+  // If she goes back before any silver is down, she hadn't begun to cross the dollar.
+  had_begun = if is_finished { counted > 0 } else { not silver(attempt.pile).is_empty() }
+  was_crossing = sale.crosses_dollar() and had_begun
+  had_landed = running_count(start.cents, attempt.pile).any(figure => figure % dollar == 0)
+  prove if landing(sale, start.cents + counted, is_finished) == :between_dollars {
+    start.cents == own_start(sale, attempt.calls)
+  }
+
+  prove every laid in 1..=attempt.pile.size {
+    running_count(start.cents, attempt.pile)[laid - 1] == start.cents + worth(attempt.pile[..laid])
+  }
+
   match landing(sale, start.cents + counted, is_finished) {
     :on_payment => start.slips
     :a_dollar_out if was_crossing => start.slips + [:dollar_out]
-    :between_dollars if was_crossing => start.slips + [:missed_dollar]
+    :between_dollars if was_crossing and not had_landed => start.slips + [:missed_dollar]
     else => start.slips + [:lost_count]
   }
 }
@@ -188,16 +210,32 @@ fn possible_starts(sale: Sale, calls: Calls) -> List<Start> {
     if start.slips.is_empty() { start.cents == sale.due - worth(sale.extra) }
   }
 
+  claim every start in result { not start.slips.any(slip => slip.skill == :dollar) }
+
+  // Any start but her own supposes a further slip.
+  spec called = if (calls.cash_total(sale) else sale.due) == sale.due { 0 } else { 1 }
+  claim every start in result {
+    start.cents == own_start(sale, calls) or (calls.start is none and start.slips.size > called)
+  }
+
+  claim if calls.start is none { result.first()?.slips.size == called }
+
   extra = worth(sale.extra)
   var starts = List<Start>()
-  for total in possible_totals(sale, calls) {
+  for tried, total in possible_totals(sale, calls) {
+    invariant (tried == 0) == starts.is_empty()
+    invariant if calls.start is none and tried > 0 { starts[0].slips.size == called }
+
     figures: List<Int> = if calls.start is some(start) {
       [start]
     } else {
       starts_after_extra(total, extra)
     }
 
-    for cents in figures {
+    for added, cents in figures {
+      invariant (tried + added == 0) == starts.is_empty()
+      invariant if calls.start is none and tried + added > 0 { starts[0].slips.size == called }
+
       slips = rounding_slips(sale, total) + extra_slips(extra, total - cents)
       starts.push(Start { cents, slips })
     }
@@ -207,6 +245,8 @@ fn possible_starts(sale: Sale, calls: Calls) -> List<Start> {
   if calls.start is none and sale.extra.size > 1 {
     total = calls.cash_total(sale) else sale.due
     for taken_off in sale.extra.flat_map(coin => [coin.cents, extra - coin.cents]) {
+      invariant starts.first()?.slips.size == called
+
       slips = rounding_slips(sale, total) + [:extra_ignored]
       starts.push(Start { cents: total - taken_off, slips })
     }
