@@ -1,7 +1,9 @@
 // Which skill a slip is put down to. On a first visit, $22.37 is paid with $30.
 import test_tabs { BrowserTab, css, open_tab }
+import ./rules/floats { float_for }
 import ./rules/samples { sale_of }
-import ./trainee { lay_down, marks, move_on, open_with }
+import ./rules/till { Till }
+import ./trainee { lay_down, marks, move_on, open_at_till, open_with, work_shift }
 
 with test_tabs
 
@@ -97,4 +99,32 @@ test "gold that goes down before the silver has reached a dollar is a wobble, on
   hand_over(tab, "20c 20c $2 $5")
   expect remarks(tab) == ["Spot on", missed_dollar]
   expect marks(tab) == ["rounding clean", "dollar wobble", "count clean"]
+}
+
+// She has the right change down, and swaps two 20c for four 10c. The float has no 50c coins.
+fn swap_coins_and_try_the_empty_slot(tab: BrowserTab) {
+  lay_down(tab, right_change)
+
+  // With or without a "from" before the pieces, this place has a 20c both times.
+  twenty = css(".mat li:nth-child(3) button")
+  tab.click(twenty)
+  if each(true, false) { tab.click("Take 50c") } else { tab.press("4") }
+  tab.click(twenty)
+  hand_over(tab, "10c 10c 10c 10c")
+}
+
+test "an empty slot or its key, between two pieces that go back, is no wobble" {
+  tab = open_and_pick("$22.35")
+  swap_coins_and_try_the_empty_slot(tab)
+  expect_a_clean_count(tab)
+}
+
+test "an empty slot or its key is no wobble in a till test either" {
+  var till = Till(float_for(1).pieces())
+  till.open_sale([sale_of([2237], [2000, 1000])], [])
+  tab = open_at_till(till, is_test: true)
+  swap_coins_and_try_the_empty_slot(tab)
+  move_on(tab)
+  work_shift(tab, [0; 7])
+  expect marks(tab).has("dollar clean") and marks(tab).all(it => it.ends_with("clean"))
 }
