@@ -56,6 +56,14 @@ pub type Shift {
   }
   claim every method { @number == old @number and @test_order == old @test_order }
   claim every method { (old @till.safe).is_prefix_of(@till.safe) }
+  // Her second thoughts count toward her marks unseen, so they only change along with what's seen.
+  claim every method {
+    if @till.sale == old @till.sale
+        and @till.mat == old @till.mat
+        and @visit.calls == old @visit.calls {
+      @abandoned == old @abandoned and @is_backing_up == old @is_backing_up
+    }
+  }
 
 pub Shift is Json
 
@@ -191,6 +199,11 @@ pub fn Shift.make(edit self, move: Move) {
       :start_again => Calls {}
       else => old @visit.calls
     }
+  }
+
+  // A move that changes neither the mat nor her figures changes nothing, so it can't alter a mark.
+  claim if @till.mat == old @till.mat and @visit.calls == old @visit.calls {
+    identical(self, old self)
   }
 
   sale = @till.sale else return
