@@ -207,23 +207,26 @@ pub fn Shift.make(edit self, move: Move) {
   }
 
   sale = @till.sale else return
+  before = @count()
   match move {
     :call(cents) => if not @is_test() { @visit.calls.answer(sale, cents) }
     :pick_up(piece) => @till.pick_up(piece)
-    :put_back(position) => {
-      if not (0 <= position < @till.mat.size) { return }
-      @abandon_count()
-      @till.put_back(position)
-    }
+    :put_back(position) => if 0 <= position < @till.mat.size { @till.put_back(position) }
     :start_again => {
-      @abandon_count()
       @till.put_all_back()
       @visit.calls = Calls {}
     }
   }
 
-  @is_backing_up = move is :put_back(_) | :start_again
+  if @count() == before { return }
+
+  // Several pieces put back in a row are one second thought, so only the first is kept.
+  goes_back = move is :put_back(_) | :start_again
+  if goes_back and not @is_backing_up { @abandoned.push(before) }
+  @is_backing_up = goes_back
 }
+
+fn Shift.count(self) -> Count { Count { calls: @visit.calls, pile: @till.mat } }
 
 spec fn mat_after(move: Move, till: Till) -> [Piece] {
   match move {
@@ -231,13 +234,6 @@ spec fn mat_after(move: Move, till: Till) -> [Piece] {
     :put_back(position) if 0 <= position < till.mat.size => till.mat.without(position)
     :start_again => []
     else => till.mat
-  }
-}
-
-// Several pieces put back in a row are one second thought, so only the first is kept.
-fn Shift.abandon_count(edit self) {
-  if not @is_backing_up {
-    @abandoned.push(Count { calls: @visit.calls, pile: @till.mat })
   }
 }
 
