@@ -1,0 +1,52 @@
+// What has to stay still or show whole, at any width from 320 pixels. These run in Chromium.
+import test_tabs { BoundingBox, BrowserTab, css, open_tab }
+import ./trainee { lay_down, on_mat }
+
+with test_tabs
+
+fn slots(tab: BrowserTab) -> List<BoundingBox> { tab.bounding_boxes(css(".slot")) }
+
+fn is_inside(inner: BoundingBox, outer: BoundingBox) -> Bool {
+  outer.x <= inner.x + 0.5
+    and outer.y <= inner.y + 0.5
+    and inner.x + inner.width <= outer.x + outer.width + 0.5
+    and inner.y + inner.height <= outer.y + outer.height + 0.5
+}
+
+fn is_latest_in_view(tab: BrowserTab) -> Bool {
+  pile = tab.bounding_box(css(".pile"))
+  tab.bounding_boxes(css(".mat li:last-child > *")).all(it => is_inside(it, pile))
+}
+
+fn latest_figure(tab: BrowserTab) -> List<Text> { tab.texts(css(".mat li:last-child .figure")) }
+
+// This clicks whatever is at that place in the window now.
+fn click_middle_of(tab: BrowserTab, place: BoundingBox) {
+  page = tab.bounding_box(css(".roadhouse"))
+  (x, y) = (place.x + place.width / 2.0, place.y + place.height / 2.0)
+  tab.point_at(css(".roadhouse"), x - page.x, y - page.y)
+  tab.pointer_down()
+  tab.pointer_up()
+}
+
+test "the drawer stays still while she lays down the whole float, and she can put back the first" {
+  set_time_limit(3m)
+  tab = open_tab("/")
+  tab.resize(each(320, 375, 768, 1280), 900)
+  tab.click("$22.35")
+  (at_first, dollar_slot) = (slots(tab), tab.bounding_box("Take $1"))
+  lay_down(tab, "5c 20c 20c 20c")
+  for _ in 0..7 { click_middle_of(tab, dollar_slot) }
+  expect on_mat(tab)[4..] == List.filled(7, "$1") and slots(tab) == at_first
+  expect latest_figure(tab) == ["$30.00"] and is_latest_in_view(tab)
+  for key in ("1".repeat(8) + "2".repeat(9) + "333333566qqqqqwwwwweeer").chars {
+    tab.press("{key}")
+  }
+
+  expect on_mat(tab).size == 51 and slots(tab) == at_first
+  expect latest_figure(tab) == ["$222.50"] and is_latest_in_view(tab)
+  expect not tab.overflows_horizontally(css("html"))
+  tab.click(css(".mat li:nth-child(2) button"))
+  expect on_mat(tab)[0] == "20c" and slots(tab) == at_first
+  expect latest_figure(tab) == ["$222.45"] and is_latest_in_view(tab)
+}
