@@ -1,8 +1,13 @@
 // What has to stay still or show whole, at any width from 320 pixels. These run in Chromium.
 import test_tabs { BoundingBox, BrowserTab, css, open_tab }
-import ./trainee { lay_down, on_mat }
+import ./rules/samples { pieces, sale_of }
+import ./rules/till { Till }
+import ./trainee { lay_down, on_mat, open_at_till, open_with }
 
 with test_tabs
+
+// The narrowest and widest window for each of the page's layouts.
+const widths = [320, 760, 761, 940, 941, 1180, 1181, 1920]
 
 fn slots(tab: BrowserTab) -> List<BoundingBox> { tab.bounding_boxes(css(".slot")) }
 
@@ -49,4 +54,44 @@ test "the drawer stays still while she lays down the whole float, and she can pu
   tab.click(css(".mat li:nth-child(2) button"))
   expect on_mat(tab)[0] == "20c" and slots(tab) == at_first
   expect latest_figure(tab) == ["$222.45"] and is_latest_in_view(tab)
+}
+
+// A page that changed its height could gain a scroll bar, or slide if it was scrolled to its end.
+fn expect_still_through(tab: BrowserTab, keys: Str) {
+  parts = css(".slot, .roadhouse")
+  at_first = tab.bounding_boxes(parts)
+  for key in keys.words() {
+    tab.press(key)
+    expect tab.bounding_boxes(parts) == at_first
+    expect on_mat(tab).is_empty() or is_latest_in_view(tab)
+  }
+
+  expect not tab.overflows_horizontally(css("html"))
+}
+
+test "in every layout, no piece that goes down or comes back moves a slot" {
+  set_time_limit(5m)
+  tab = open_with(sale_of([1721], [2000], extra: [20]))
+  for control in each("", "$17.20", "$17.20 $17.00").words() { tab.click(control) }
+  for width in widths {
+    // The window is short, so that anything which scrolled the page would move the slots too.
+    tab.resize(width, 300)
+    tab.focus("Take 5c")
+
+    // The notes are the widest pieces, and three slots run out on the way.
+    expect_still_through(tab, "r e e e w w 6 6 w w 1 " + "backspace ".repeat(11))
+  }
+}
+
+test "the line about a note that stays comes and goes without moving a slot" {
+  set_time_limit(2m)
+  var till = Till(pieces([2000, 2000, 5000, 5000, 10000]))
+  till.open_sale([sale_of([5020], [10000], extra: [20])], [])
+  tab = open_at_till(till)
+  tab.click("Safe drop")
+  for width in widths {
+    tab.resize(width, 700)
+    expect tab.is_visible("The $50 note stays, since this change needs it.")
+    expect_still_through(tab, "r backspace")
+  }
 }
