@@ -19,8 +19,8 @@ fn is_inside(inner: BoundingBox, outer: BoundingBox) -> Bool {
 }
 
 fn is_latest_in_view(tab: BrowserTab) -> Bool {
-  pile = tab.bounding_box(css(".pile"))
-  tab.bounding_boxes(css(".mat li:last-child > *")).all(it => is_inside(it, pile))
+  boxes = tab.bounding_boxes(css(".pile, .pile li:last-child > *"))
+  boxes[1..].all(it => is_inside(it, boxes[0]))
 }
 
 fn latest_figure(tab: BrowserTab) -> List<Text> { tab.texts(css(".mat li:last-child .figure")) }
@@ -37,7 +37,7 @@ fn click_middle_of(tab: BrowserTab, place: BoundingBox) {
 test "the drawer stays still while she lays down the whole float, and she can put back the first" {
   set_time_limit(3m)
   tab = open_tab("/")
-  tab.resize(each(320, 375, 768, 1280), 900)
+  tab.resize(each(320, 375, 768, 1280), 1200)
   tab.click("$22.35")
   (at_first, dollar_slot) = (slots(tab), tab.bounding_box("Take $1"))
   lay_down(tab, "5c 20c 20c 20c")
@@ -63,7 +63,7 @@ fn expect_still_through(tab: BrowserTab, keys: Str) {
   for key in keys.words() {
     tab.press(key)
     expect tab.bounding_boxes(parts) == at_first
-    expect on_mat(tab).is_empty() or is_latest_in_view(tab)
+    expect is_latest_in_view(tab)
   }
 
   expect not tab.overflows_horizontally(css("html"))
@@ -81,6 +81,24 @@ test "in every layout, no piece that goes down or comes back moves a slot" {
     // The notes are the widest pieces, and three slots run out on the way.
     expect_still_through(tab, "r e e e w w 6 6 w w 1 " + "backspace ".repeat(11))
   }
+}
+
+test "she can scroll back to the first piece, and any move brings the latest into view again" {
+  set_time_limit(2m)
+  tab = open_tab("/")
+  tab.resize(375, 800)
+  lay_down(tab, "5c " + "10c ".repeat(9) + "$1 ".repeat(5))
+  (at_first, first_piece) = (slots(tab), css(".mat li:first-child"))
+  for control in ["Take $2", "Put back 5c", "Put back $2"] {
+    expect not is_inside(tab.bounding_box(first_piece), tab.bounding_box(css(".pile")))
+    tab.scroll_by(css(".strip"), -1000.0, 0.0)
+    expect is_inside(tab.bounding_box(first_piece), tab.bounding_box(css(".pile")))
+    tab.click(control)
+    expect is_latest_in_view(tab) and slots(tab) == at_first
+  }
+
+  tab.reload()
+  expect on_mat(tab).size == 14 and is_latest_in_view(tab)
 }
 
 test "the line about a note that stays comes and goes without moving a slot" {

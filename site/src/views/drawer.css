@@ -67,6 +67,7 @@
   color: #b4bcc0;
   font-size: 0.75rem;
   line-height: 1.2;
+  white-space: nowrap;
 }
 
 .low {

@@ -30,7 +30,22 @@ h2 { margin: 0; color: inherit; font-size: 1.6rem; }
 p { margin: 0; font-size: 1rem; line-height: 1.3; }
 b { color: var(--wattle); }
 
-.pile { display: flex; align-items: center; }
+/* Its height is fixed, so that no count moves the drawer. It borrows the gaps for a scroll bar. */
+.pile { display: flex; align-items: center; align-self: center; min-width: 0; height: 5.75rem; margin-block: -0.3rem; }
+
+/* A long count scrolls sideways. In a reversed row, scrolling starts from the latest piece. */
+.strip {
+  display: flex;
+  flex-direction: row-reverse;
+  align-items: center;
+  height: 100%;
+  overflow: auto hidden;
+  scrollbar-color: #b9d6c6 transparent;
+  scrollbar-width: thin;
+}
+
+.strip :global(.track) { flex: none; flex-wrap: nowrap; align-items: center; padding-inline: 3px; }
+
 .hint { flex: 1; padding-inline: 0.5rem; color: #b9d6c6; font-size: 0.9rem; font-style: italic; text-align: center; }
 
 .choices { display: flex; gap: 0.3rem; }
@@ -49,6 +64,7 @@ b { color: var(--wattle); }
 button:focus-visible { outline: 3px solid white; }
 
 footer { display: flex; justify-content: space-between; gap: 0.5rem; }
+footer button { white-space: nowrap; }
 
 footer button:not(.go) {
   border: 1px solid rgb(255 255 255 / 0.35);
@@ -60,5 +76,6 @@ footer button:not(.go) {
 @media (max-width: 760px) {
   .mat { min-height: 0; padding: 0.6rem 0.7rem; }
   .prompt { flex-direction: column; justify-content: center; min-height: 4.2rem; text-align: center; }
+  .pile { height: 4.7rem; }
   p { font-size: 0.85rem; }
 }

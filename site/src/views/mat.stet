@@ -11,6 +11,14 @@ pub view Mat(sale: Sale, calls: Calls, pile: [Piece]) {
   question = if session.counts_aloud { calls.next_question(sale) } else { none }
   start = if session.counts_aloud { calls.count_from(sale) } else { none }
 
+  // She may have scrolled back to an earlier piece. Scrolling the latest one into view could move
+  // the whole page, so only the strip is scrolled.
+  task show_latest_piece {
+    restart on pile.size
+
+    Window.scroll("strip", 0, 0)
+  }
+
   <section class="mat" aria-label="Counting mat">
     <div class="prompt" tabindex="-1" autofocus>
       if question is some(asked) {
@@ -22,13 +30,15 @@ pub view Mat(sale: Sale, calls: Calls, pile: [Piece]) {
       }
     </div>
     <div class="pile" aria-live="polite">
-      <Track
-        start={start}
-        pile={pile}
-        label="Your count"
-        can_put_back
-        on.put_back={session.make(:put_back(value))}
-      />
+      <div class="strip" id="strip">
+        <Track
+          start={start}
+          pile={pile}
+          label="Your count"
+          can_put_back
+          on.put_back={session.make(:put_back(value))}
+        />
+      </div>
       if pile.is_empty() {
         <p class="hint">
           if question is none { "Take" } else { "Pick a figure, then take" }

@@ -1,7 +1,9 @@
+/* Its height is fixed, since a page that shrank as she took the $50 note could slide. */
 .safe {
   display: flex;
   align-items: center;
   gap: 0.8rem;
+  height: 2rem;
   margin: 0.5rem 1rem 0;
   color: var(--cream);
 }
@@ -22,5 +24,5 @@ b { color: var(--wattle); }
 .kept { font-size: 0.8rem; font-style: italic; }
 
 @media (max-width: 760px) {
-  .safe { margin-inline: 0.35rem; }
+  .safe { height: 2.8rem; margin-inline: 0.35rem; }
 }

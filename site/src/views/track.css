@@ -10,7 +10,7 @@
   outline: none;
 }
 
-/* A long count shrinks before it wraps, since wrapping moves the drawer under her hand. */
+/* A long count shrinks, so that more of it fits on a row. */
 .track:has(li:nth-child(8)) { font-size: 0.74rem; min-height: 4.86rem; }
 
 li {
