@@ -2,7 +2,7 @@
 import test_tabs { BoundingBox, BrowserTab, css, open_tab }
 import ./rules/samples { pieces, sale_of }
 import ./rules/till { Till }
-import ./trainee { lay_down, on_mat, open_at_till, open_with }
+import ./trainee { lay_down, move_on, on_mat, open_at_till, open_with, work_shift }
 
 with test_tabs
 
@@ -111,5 +111,29 @@ test "the line about a note that stays comes and goes without moving a slot" {
     tab.resize(width, 700)
     expect tab.is_visible("The $50 note stays, since this change needs it.")
     expect_still_through(tab, "r backspace")
+  }
+}
+
+// No cell is cut off, spills over another or has to be scrolled to.
+fn expect_whole_ledger(tab: BrowserTab) {
+  expect not tab.overflows_horizontally(css("html, .cash-up, .ledger div, .ledger :is(th, td)"))
+  ledger = tab.bounding_box(css(".ledger"))
+  cells = tab.bounding_boxes(css(".ledger :is(th, td)"))
+  for index, cell in cells {
+    expect is_inside(cell, ledger) and not cells[..index].any(it => it.overlaps(cell))
+  }
+}
+
+test "the cash-up shows all of a sale with three stumbles, on a phone, a tablet or a laptop" {
+  set_time_limit(2m)
+  tab = open_with(sale_of([1772], [2000], extra: [20]))
+  for control in ["$17.75", "$17.75", "Take 5c", "Hand it over"] { tab.click(control) }
+  move_on(tab)
+  work_shift(tab, [0; 7])
+  for width in [320, 375, 768, 820, 1280] {
+    tab.resize(width, 900)
+    expect tab.texts(css("tbody tr:first-child > :nth-child(n + 6)"))
+      == ["Rounding, Extra coins, Crossing a dollar", "+$2.45"]
+    expect_whole_ledger(tab)
   }
 }
