@@ -1,5 +1,6 @@
 // What has to stay still or show whole, at any width from 320 pixels. These run in Chromium.
 import test_tabs { BoundingBox, BrowserTab, css, open_tab }
+import ./rules/money { Piece }
 import ./rules/samples { pieces, sale_of }
 import ./rules/till { Till }
 import ./trainee { lay_down, move_on, on_mat, open_at_till, open_with, work_shift }
@@ -116,11 +117,16 @@ test "the line about a note that stays comes and goes without moving a slot" {
 
 // No cell is cut off, spills over another or has to be scrolled to.
 fn expect_whole_ledger(tab: BrowserTab) {
-  expect not tab.overflows_horizontally(css("html, .cash-up, .ledger div, .ledger :is(th, td)"))
+  expect not tab.overflows_horizontally(css("html, .cash-up, .ledger div, tbody :is(th, td)"))
   ledger = tab.bounding_box(css(".ledger"))
-  cells = tab.bounding_boxes(css(".ledger :is(th, td)"))
+  cells = tab.bounding_boxes(css("tbody :is(th, td)"))
   for index, cell in cells {
     expect is_inside(cell, ledger) and not cells[..index].any(it => it.overlaps(cell))
+  }
+
+  // A figure loses its cents to a "…" if it's wider than its cell by even part of a pixel.
+  for pair in tab.bounding_boxes(css("td:has(.mistake), .mistake")).chunks(2) {
+    expect pair[1].width <= pair[0].width
   }
 }
 
@@ -135,5 +141,43 @@ test "the cash-up shows all of a sale with three stumbles, on a phone, a tablet 
     expect tab.texts(css("tbody tr:first-child > :nth-child(n + 6)"))
       == ["Rounding, Extra coins, Crossing a dollar", "+$2.45"]
     expect_whole_ledger(tab)
+  }
+}
+
+// The last sale has the most stumbles that one can, and more given away than a shift takes in.
+fn open_on_widest_cash_up() -> BrowserTab {
+  drawer = pieces([5, 50, 200]) + List.filled(20, Piece.hundred_dollars)
+  var till = Till(drawer)
+  for _ in 0..7 {
+    till.open_sale([sale_of([20000], [10000, 10000])], [])
+    _ = till.hand_over()
+  }
+
+  till.open_sale([sale_of([19772], [10000, 10000], extra: [20])], [])
+  for piece in drawer { till.pick_up(piece) }
+  tab = open_at_till(till)
+  for control in ["$197.75", "$197.75", "Hand it over", "Cash up"] { tab.click(control) }
+  tab
+}
+
+test "in every layout, the widest cash-up shows whole, however it's sorted" {
+  set_time_limit(3m)
+  tab = open_on_widest_cash_up()
+  expect tab.texts(css("tbody tr:last-child > *"))[1..] == [
+    "$197.70",
+    "$200.20",
+    "$2.50",
+    "$2,002.55",
+    "Rounding, Extra coins, Crossing a dollar",
+    "−$2,000.05",
+  ]
+  for width in widths {
+    tab.resize(width, 900)
+    expect tab.texts(css("thead th")).size == if width <= 760 { 5 } else { 7 }
+    expect_whole_ledger(tab)
+    for column in [1, 5, 7] {
+      tab.click(css("thead th:nth-child({column}) button"))
+      expect_whole_ledger(tab)
+    }
   }
 }
