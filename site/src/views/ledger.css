@@ -26,8 +26,12 @@
     border-bottom: 1px solid rgb(0 0 0 / 0.1);
   }
 
+  /* A long figure takes the room that it needs from the rest of its row. */
+  .ledger :global(tbody tr) { grid-template-columns: repeat(4, minmax(min-content, 1fr)); column-gap: 0.3rem; }
+
+  .ledger :global(thead th *) { overflow: visible; }
   .ledger :global(tr > :is(th, td)) { padding: 0; border: 0; box-shadow: none; }
   .ledger :global(tr > :is(:nth-child(2), :nth-child(3))) { display: none; }
-  .ledger :global(tr > :nth-child(6)) { grid-area: 2 / 1 / auto / -1; white-space: normal; }
+  .ledger :global(tr > :nth-child(6)) { grid-area: 2 / 1 / auto / -1; }
   .ledger :global(tbody tr > :nth-child(6)) { color: var(--ochre); }
 }

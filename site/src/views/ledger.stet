@@ -33,7 +33,7 @@ pub view Ledger(shift: Shift) {
     data_table.column("paid", "Paid", numeric: true),
     data_table.column("owed", "Change", numeric: true),
     data_table.column("given", "You gave", numeric: true),
-    data_table.column("slips", "Stumbled on"),
+    data_table.column("slips", "Stumbled on", cell_class: "wrap"),
     data_table.column("mistake", "Drawer", numeric: true),
   ]
   live table = data_table.table(entries(shift), entry => entry.customer, @columns)
