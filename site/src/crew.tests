@@ -10,6 +10,8 @@ import ./trainee {
 with test_tabs
 
 const unseen = "Not seen yet | Not seen yet | Not seen yet | Not seen yet"
+const taken = "Someone else in the crew already has that name."
+const blank = "A name needs at least one character, apart from spaces."
 
 fn at_the_till(tab: BrowserTab) -> Text { tab.texts(css("header .name")).join("") }
 
@@ -71,8 +73,8 @@ test "a name that's taken, blank or too long is refused with the reason, and cha
     tab.click(control)
     expect tab.count(role(:alert)) == 0
     for (typed, reason) in [
-      ("tess", "Someone else in the crew already has that name."),
-      ("   ", "A name needs at least one character, apart from spaces."),
+      ("tess", taken),
+      ("   ", blank),
       ("abcdefghijklmnopqrstu", "A name can’t have more than 20 characters."),
     ] {
       tab.type(role(:field, "Name"), typed)
@@ -84,6 +86,61 @@ test "a name that's taken, blank or too long is refused with the reason, and cha
   }
 
   expect tab.texts(css(".crew .name")) == ["Tess", "Heather 2"]
+}
+
+test "a name that only looks blank, or just like someone else's, is refused too" {
+  tab = open_tab("/")
+  rename(tab, "Trainee", "Mary Ann")
+  add_trainee(tab, "Bo")
+  saved = tab.stored(:local, drill_key)
+  tab.click("Crew")
+  for control in ["New trainee…", "Rename Bo"] {
+    tab.click(control)
+    for (typed, reason) in [
+      ("Mary  Ann", taken),
+      ("\u{200b}", blank),
+      ("Mary\u{a0}Ann", taken),
+      ("\u{ad}", blank),
+      ("M\u{200b}ary Ann", taken),
+    ] {
+      tab.type(role(:field, "Name"), typed)
+      tab.press("enter")
+      expect tab.texts(role(:alert)) == [reason] and tab.stored(:local, drill_key) == saved
+    }
+
+    tab.click("Cancel")
+  }
+}
+
+// `texts` runs spaces together, so this goes by what's saved.
+fn saved_names(tab: BrowserTab) -> List<Text> {
+  crew = json.try_decode<Crew>(tab.stored(:local, drill_key) else "") else panic("no crew is saved")
+  crew.trainees.map(it => it.name)
+}
+
+test "a name is kept with single spaces, and differs from one that has none" {
+  tab = open_tab("/")
+  rename(tab, "Trainee", "Mary   Ann")
+  for name in ["MaryAnn", "Jo   Lee"] { add_trainee(tab, name) }
+  expect saved_names(tab) == ["Mary Ann", "MaryAnn", "Jo Lee"]
+}
+
+test "names that were saved with different spaces open as they are, and either can be renamed" {
+  var crew = Crew(after_shifts(2))
+  crew.rename(1, "Mary Ann")
+  crew.add("Bo")
+  tab = open_saved(json.encode(crew).replace(`"name":"Bo"`, `"name":"Mary  Ann"`))
+  expect tab.count(role(:alert)) == 0
+  expect crew_rows(tab) == [
+    "Mary Ann | Still training | 2 | Solid | Solid | Solid | Solid",
+    "Mary Ann | Still training | 1 | {unseen}",
+  ]
+  (row, names) = each((1, "Mary B, Mary  Ann"), (2, "Mary Ann, Mary B"))
+  tab.click("Crew")
+  tab.click(css(".crew tbody tr:nth-child({row}) .changes button:first-child"))
+  tab.type(role(:field, "Name"), "Mary B")
+  tab.click("Save")
+  expect saved_names(tab).join(", ") == names
 }
 
 test "anyone else can be removed once that's confirmed, and a namesake starts from nothing" {
