@@ -76,3 +76,59 @@ test "whatever is done, each trainee has just her own moves, and the crew reads 
 
   expect json.try_decode<Crew>(json.encode(crew)) == crew
 }
+
+// What a name can be typed with, and what a reader makes of each, ignoring capitals.
+table Key           | typed: Str | seen: Str {
+  small_a           | "a"        | "a"
+  capital_a         | "A"        | "a"
+  small_b           | "b"        | "b"
+  space             | " "        | " "
+  tab               | "\t"       | " "
+  no_break_space    | "\u{a0}"   | " "
+  wide_space        | "\u{3000}" | " "
+  blank_braille     | "\u{2800}" | " "
+  zero_width_space  | "\u{200b}" | ""
+  soft_hyphen       | "\u{ad}"   | ""
+  byte_order_mark   | "\u{feff}" | ""
+  direction_mark    | "\u{200e}" | ""
+  variation         | "\u{fe0f}" | ""
+  hangul_filler     | "\u{3164}" | ""
+  control           | "\u{1}"    | ""
+  annotation_anchor | "\u{fff9}" | ""
+  missing_object    | "\u{fffc}" | ""
+}
+
+const pair = crew_of("Tess", ["Zed"]) catch _ { panic("both names are good") }
+
+type Typing = List<Key> where it.size <= 8
+
+fn as_typed(keys: [Key]) -> Text { keys.map(it => it.typed).join("") }
+
+fn as_seen(keys: [Key]) -> Text { keys.map(it => it.seen).join("").words().list().join(" ") }
+
+test "a name is refused just if it looks blank or like another, however either is typed" (
+  first: Typing,
+  second: Typing,
+  is_renaming: Bool,
+) {
+  // The other name was saved as it was typed, as an older page would have.
+  var crew = copy pair
+  crew.trainees[0].name = as_typed(first)
+  var refusal: Refusal? = none
+  {
+    if is_renaming { crew.rename(2, as_typed(second)) } else { crew.add(as_typed(second)) }
+  } catch refused {
+    refusal = refused
+  }
+
+  if as_seen(second) == "" {
+    expect refusal == :no_name
+  } else if as_seen(second) == as_seen(first) {
+    expect refusal == :name_taken
+  } else {
+    // With its invisible characters taken out, what's kept is just what a reader sees.
+    var kept = crew.at_the_till().name.lower_ascii()
+    for key in Key.all.filter(it => it.seen == "") { kept = kept.replace(key.typed, "") }
+    expect refusal is none and kept == as_seen(second)
+  }
+}
