@@ -2,6 +2,7 @@
 import json { Json }
 import unicode
 import ./drill { Drill }
+import ./names { as_read, tidied }
 
 pub const largest_crew = 12
 pub const longest_name = 20
@@ -33,6 +34,13 @@ pub type Crew { pub readonly trainees: Trainees, on_duty: Int, next_id: Int }
       @trainees.get(position) is some(now)
         and now.id == trainee.id
         and (position == old @on_duty or identical(now.drill, trainee.drill))
+    }
+  }
+  // No new name is blank or matches another. One that an older page saved may be either.
+  claim every method {
+    every trainee in @trainees {
+      stands_out(trainee.name, trainee.id, @trainees)
+        or any was in old @trainees { was.id == trainee.id and was.name == trainee.name }
     }
   }
 
@@ -79,7 +87,7 @@ pub fn Crew.add(edit self, typed: Str) {
     identical(self, old self)
   } else {
     identical(@trainees, old @trainees + [@at_the_till()])
-      and @at_the_till().name == unicode.trim(typed)
+      and @at_the_till().name == tidied(typed)
   }
 
   if @trainees.size == largest_crew { fail Refusal.crew_full }
@@ -98,7 +106,7 @@ pub fn Crew.rename(edit self, id: Int, typed: Str) {
   claim every position, trainee in old @trainees {
     identical(@trainees[position].drill, trainee.drill)
       and @trainees[position].name
-        == if succeeds and trainee.id == id { unicode.trim(typed) } else { trainee.name }
+        == if succeeds and trainee.id == id { tidied(typed) } else { trainee.name }
   }
 
   position = @position_of(id) else return
@@ -106,18 +114,23 @@ pub fn Crew.rename(edit self, id: Int, typed: Str) {
 }
 
 spec fn Crew.has_room_for_name(self, typed: Str, own_id: Int?) -> Bool {
-  name = unicode.trim(typed)
-  1 <= unicode.grapheme_count(name) <= 20 and every other in @trainees {
-    other.id == own_id or unicode.name_key(other.name) != unicode.name_key(name)
+  name = tidied(typed)
+  unicode.grapheme_count(name) <= 20 and stands_out(name, own_id, @trainees)
+}
+
+// The name doesn't read as blank, or as anyone else's.
+spec fn stands_out(name: Str, own_id: Int?, trainees: [Trainee]) -> Bool {
+  not as_read(name).is_empty() and every other in trainees {
+    other.id == own_id or as_read(other.name) != as_read(name)
   }
 }
 
 fn Crew.checked_name(self, typed: Str, own_id: Int?) -> Text {
-  name = unicode.trim(typed)
-  length = unicode.grapheme_count(name)
-  if length == 0 { fail Refusal.no_name }
-  if length > longest_name { fail Refusal.long_name }
-  if @trainees.any(it => it.id != own_id and unicode.name_key(it.name) == unicode.name_key(name)) {
+  name = tidied(typed)
+  reading = as_read(name)
+  if reading.is_empty() { fail Refusal.no_name }
+  if unicode.grapheme_count(name) > longest_name { fail Refusal.long_name }
+  if @trainees.any(it => it.id != own_id and as_read(it.name) == reading) {
     fail Refusal.name_taken
   }
 

@@ -15,6 +15,8 @@ test "a name is refused for a new trainee and for an old one alike" {
     ("abcdefghijklmnopqrstu", Refusal.long_name),
     (" ZOË ", Refusal.name_taken),
     ("zoe\u{308}", Refusal.name_taken),
+    ("zoe\u{200b}\u{308}", Refusal.name_taken),
+    ("\u{200b}".repeat(21), Refusal.no_name),
   )
   before = copy crew
   expect crew.add(typed) fails refused and refused == refusal
@@ -25,6 +27,14 @@ test "a name is refused for a new trainee and for an old one alike" {
 test "a name's length is in characters, without the spaces at its ends" {
   name = each("a", "abcdefghijklmnopqrst", "é".repeat(20), "e\u{301}".repeat(20))
   expect names(crew_of("Tess", ["  {name}  "])) == ["Tess", name]
+}
+
+test "a run of spaces counts as one character, and a joined emoji is kept whole" {
+  (typed, kept) = each(
+    ("abcdefghij \u{a0} klmnopqrs", "abcdefghij klmnopqrs"),
+    ("Jo \u{1f469}\u{200d}\u{1f33e}", "Jo \u{1f469}\u{200d}\u{1f33e}"),
+  )
+  expect names(crew_of("Tess", [typed])) == ["Tess", kept]
 }
 
 test "there's room for twelve, and for another once someone has gone" {
