@@ -86,8 +86,7 @@ pub fn Crew.add(edit self, typed: Str) {
   claim if fails {
     identical(self, old self)
   } else {
-    identical(@trainees, old @trainees + [@at_the_till()])
-      and @at_the_till().name == tidied(typed)
+    identical(@trainees, old @trainees + [@at_the_till()]) and @at_the_till().name == tidied(typed)
   }
 
   if @trainees.size == largest_crew { fail Refusal.crew_full }
@@ -120,9 +119,8 @@ spec fn Crew.has_room_for_name(self, typed: Str, own_id: Int?) -> Bool {
 
 // The name doesn't read as blank, or as anyone else's.
 spec fn stands_out(name: Str, own_id: Int?, trainees: [Trainee]) -> Bool {
-  not as_read(name).is_empty() and every other in trainees {
-    other.id == own_id or as_read(other.name) != as_read(name)
-  }
+  not as_read(name).is_empty()
+    and every other in trainees { other.id == own_id or as_read(other.name) != as_read(name) }
 }
 
 fn Crew.checked_name(self, typed: Str, own_id: Int?) -> Text {

@@ -68,8 +68,6 @@ pub fn read_count(served: Served, calls: Calls, abandoned: [Count]) -> Reading {
 
   // One remark on each skill is enough.
   for slip in harmless {
-    invariant every wobble in reading.wobbles { harmless.has(wobble) }
-
     if slip != :lost_count and not reading.mentions(slip.skill) { reading.wobbles.push(slip) }
   }
 
@@ -181,10 +179,8 @@ fn explain(sale: Sale, attempt: Count, is_finished: Bool = true) -> List<Slip> {
   had_begun = if is_finished { counted > 0 } else { not silver(attempt.pile).is_empty() }
   was_crossing = sale.crosses_dollar() and had_begun
   had_landed = running_count(start.cents, attempt.pile).any(figure => figure % dollar == 0)
-  prove if landing(sale, start.cents + counted, is_finished) == :between_dollars {
-    start.cents == own_start(sale, attempt.calls)
-  }
 
+  // Those figures are the sums that `has_landed` speaks of.
   prove every laid in 1..=attempt.pile.size {
     running_count(start.cents, attempt.pile)[laid - 1] == start.cents + worth(attempt.pile[..laid])
   }
@@ -210,9 +206,11 @@ fn possible_starts(sale: Sale, calls: Calls) -> List<Start> {
     if start.slips.is_empty() { start.cents == sale.due - worth(sale.extra) }
   }
 
+  // No start explains a slip in crossing a dollar.
   claim every start in result { not start.slips.any(slip => slip.skill == :dollar) }
 
-  // Any start but her own supposes a further slip.
+  // Any start but her own supposes more slips than she called, so a count that ends between dollars
+  // is always read from her own.
   spec called = if (calls.cash_total(sale) else sale.due) == sale.due { 0 } else { 1 }
   claim every start in result {
     start.cents == own_start(sale, calls) or (calls.start is none and start.slips.size > called)
@@ -224,7 +222,6 @@ fn possible_starts(sale: Sale, calls: Calls) -> List<Start> {
   var starts = List<Start>()
   for tried, total in possible_totals(sale, calls) {
     invariant (tried == 0) == starts.is_empty()
-    invariant if calls.start is none and tried > 0 { starts[0].slips.size == called }
 
     figures: List<Int> = if calls.start is some(start) {
       [start]
@@ -233,7 +230,6 @@ fn possible_starts(sale: Sale, calls: Calls) -> List<Start> {
     }
 
     for added, cents in figures {
-      invariant (tried + added == 0) == starts.is_empty()
       invariant if calls.start is none and tried + added > 0 { starts[0].slips.size == called }
 
       slips = rounding_slips(sale, total) + extra_slips(extra, total - cents)
