@@ -115,7 +115,7 @@ pub fn Reading.mark(self, skill: Skill, served: Served, calls: Calls) -> Mark? {
 
 fn caught_slips(served: Served, attempt: Count) -> List<Slip> {
   claim if result.has(:missed_dollar) { not has_landed(served.sale, attempt.calls, attempt.pile) }
-  claim if result.has(:missed_dollar) or result.has(:dollar_out) {
+  claim if result.any(slip => slip.skill == :dollar) {
     any piece in attempt.pile { piece.cents < 100 }
   }
 
