@@ -1,6 +1,6 @@
 import test_tabs { css, open_tab }
 import ./rules/samples { sale_of }
-import ./trainee { amounts, cash_due, change_owed, lay_down, marks, move_on, open_with, serve }
+import ./trainee { amounts, cash_due, change_owed, lay_down, marks, move_on, open_with, work_shift }
 
 with test_tabs
 
@@ -29,16 +29,14 @@ test "a stumble on rounding brings another total to round" {
 
 test "a stumble at the dollar brings another dollar to cross" {
   tab = open_with(sale_of([1785], [2000]))
-  _ = serve(tab, too_much: 100)
-  move_on(tab)
+  work_shift(tab, [100])
   expect tab.is_visible("You stumbled on crossing a dollar, so here’s another go.")
   expect cash_due(tab) % 100 != 0
 }
 
 test "a stumble on an extra coin brings another customer with coins" {
   tab = open_with(sale_of([1720], [2000], extra: [20]))
-  _ = serve(tab, too_much: -20)
-  move_on(tab)
+  work_shift(tab, [-20])
   expect tab.count(css("#skill-extra .mark-stumble")) == 1
   expect tab.count(css(".payment .extra .cash")) > 0
 }
@@ -79,11 +77,7 @@ test "losing count is a stumble, and brings another long count" {
   move_on(tab)
   expect tab.is_visible("You stumbled on keeping count, so here’s another go.")
   expect change_owed(tab) >= 500
-  for _ in 0..7 {
-    _ = serve(tab)
-    move_on(tab)
-  }
-
+  work_shift(tab, [0; 7])
   expect tab.is_visible("The drawer is $10.00 over")
   expect tab.texts(css("tbody :is(th, td)"))[5..7] == ["Keeping count", "+$10.00"]
 }
@@ -145,8 +139,7 @@ test "a call that she takes back is marked as a wobble" {
 test "two trainees who do the same get different sales after the first" {
   var dockets = List<List<Text>>()
   for tab in [open_tab("/"), open_tab("/", browser: "phone")] {
-    _ = serve(tab)
-    move_on(tab)
+    work_shift(tab, [0])
     dockets.push(tab.texts(css(".docket .item")))
   }
 
@@ -155,11 +148,7 @@ test "two trainees who do the same get different sales after the first" {
 
 test "a finished shift is remembered" {
   tab = open_tab("/")
-  for too_much in [-100, 0, 0, 0, 0, 0, 0, 0] {
-    _ = serve(tab, too_much: too_much)
-    move_on(tab)
-  }
-
+  work_shift(tab, [-100, 0, 0, 0, 0, 0, 0, 0])
   tab.click("Start shift 2")
   expect tab.texts(css(".earlier li")) == ["7 of 8 right, $1.00 over"]
   expect tab.is_visible("Shift 2, customer 1 of 8")

@@ -1,6 +1,6 @@
 import test_tabs { css, open_tab, role, wait }
 import ./rules/samples { sale_of }
-import ./trainee { lay_down, move_on, on_mat, open_with, serve }
+import ./trainee { lay_down, on_mat, open_with, serve, way, work_shift }
 
 with test_tabs
 
@@ -39,8 +39,7 @@ test "the lesson's counts add up, and keys don't reach the drawer behind it" {
 
 test "a new trainee starts afresh, but only once that's confirmed" {
   tab = open_tab("/")
-  _ = serve(tab)
-  move_on(tab)
+  work_shift(tab, [0])
   tab.click("Crew")
   tab.click("New trainee…")
   tab.type(role(:field, "Name"), "Bo")
@@ -60,8 +59,7 @@ test "a new trainee starts out loud, and keeps the sound" {
   tab.click(if is_added { "Add" } else { "Cancel" })
   if not is_added { tab.click("Back to the till") }
   for _ in 0..2 {
-    expect tab.texts(css(".ways [aria-pressed=true]"))
-      == [if is_added { "Out loud" } else { "In my head" }]
+    expect way(tab) == if is_added { "Out loud" } else { "In my head" }
     expect tab.is_visible("What’s $22.37 in cash?") == is_added
     expect tab.attribute(role(:button, "Sound"), "aria-pressed") == "true"
     tab.reload()

@@ -1,6 +1,6 @@
 import test_tabs { BrowserTab, css, open_tab }
 import ./rules/samples { sale_of }
-import ./trainee { amounts, cash_due, move_on, open_with, serve, work_shift }
+import ./trainee { amounts, cash_due, open_with, serve, work_shift }
 
 with test_tabs
 
@@ -13,8 +13,7 @@ test "the closing discrepancy is the net of her mistakes" {
   for too_much in [-20, 0, 100, 0, 0, 5, 0, 0] {
     dockets += amounts(tab, ".docket .total dd")[0]
     takings += cash_due(tab)
-    expect serve(tab, too_much: too_much) == too_much
-    move_on(tab)
+    work_shift(tab, [too_much])
   }
 
   expected = first_float + takings
@@ -49,11 +48,7 @@ test "each row of the ledger has its own customer and slip" {
 
 test "mistakes that cancel out aren't passed off as a perfect shift" {
   tab = open_tab("/")
-  for too_much in [-100, 100, 0, 0, 0, 0, 0, 0] {
-    expect serve(tab, too_much: too_much) == too_much
-    move_on(tab)
-  }
-
+  work_shift(tab, [-100, 100, 0, 0, 0, 0, 0, 0])
   expect tab.is_visible("The drawer is balanced")
   expect tab.is_visible(
     "2 customers got the wrong change, and the mistakes happened to cancel out."
@@ -62,11 +57,7 @@ test "mistakes that cancel out aren't passed off as a perfect shift" {
 
 test "a perfect shift balances, and the next has a fresh float with another shortage" {
   tab = open_tab("/")
-  for _ in 0..8 {
-    _ = serve(tab)
-    move_on(tab)
-  }
-
+  work_shift(tab, [0; 8])
   tab.reload()
   expect tab.is_visible("Every customer got the right change. Who needs a register?")
   tab.click("Start shift 2")

@@ -2,7 +2,8 @@
 import test_tabs { BrowserTab, css, open_tab }
 import ./rules/samples { sale_of }
 import ./trainee {
-  add_trainee, behind_the_back_of, choose, drill_key, lay_down, move_on, on_mat, open_with, serve,
+  add_trainee, behind_the_back_of, choose, drill_key, lay_down, move_on, on_mat, open_with,
+  work_shift,
 }
 
 with test_tabs
@@ -12,8 +13,7 @@ const every_piece = "5c 10c 20c 50c $1 $2 $5 $10 $20 $50 $100"
 // The first customer brings the 50c and the $100 that the float lacks.
 fn open_with_every_piece() -> BrowserTab {
   tab = open_with(sale_of([9950], [10000], extra: [50]))
-  _ = serve(tab)
-  move_on(tab)
+  work_shift(tab, [0])
   tab
 }
 
@@ -84,7 +84,7 @@ test "a tab that has fallen behind doesn't send the next customer off with no ch
   expect tab.is_visible("Shift 1, customer 2 of 8") and tab.is_visible("No change to give")
 }
 
-fn serve_and_move_on(tab: BrowserTab, customers: Int) {
+fn send_off_with_no_change(tab: BrowserTab, customers: Int) {
   for _ in 0..customers {
     tab.press("h")
     move_on(tab)
@@ -95,12 +95,12 @@ fn serve_and_move_on(tab: BrowserTab, customers: Int) {
 fn go_round_again(tab: BrowserTab) {
   if tab.is_visible("Start shift 2") {
     tab.click("Start shift 2")
-    serve_and_move_on(tab, 8)
+    send_off_with_no_change(tab, 8)
   } else if tab.is_visible("Next customer") {
     move_on(tab)
     tab.press("h")
   } else {
-    serve_and_move_on(tab, 1)
+    send_off_with_no_change(tab, 1)
     lay_down(tab, "5c")
   }
 }
@@ -118,7 +118,7 @@ test "no control acts on a customer who isn't on the screen" {
   tab = open_tab("/")
   lay_down(tab, "5c")
   if control == "Next customer" { tab.press("h") }
-  if control == "Start shift 2" { serve_and_move_on(tab, 8) }
+  if control == "Start shift 2" { send_off_with_no_change(tab, 8) }
   behind_the_back_of(tab, go_round_again)
   saved = tab.stored(:local, drill_key)
   tab.click(control)

@@ -3,8 +3,8 @@ import test_tabs { BrowserTab, css, open_tab, role }
 import ./rules/crew { Crew }
 import ./rules/samples { after_shifts, serve_rightly }
 import ./trainee {
-  add_trainee, choose, crew_rows, drill_key, lay_down, marks, move_on, on_mat, open_saved, rename,
-  serve, way,
+  add_trainee, choose, crew_rows, drill_key, lay_down, marks, on_mat, open_saved, rename, serve,
+  way, work_shift,
 }
 
 with test_tabs
@@ -26,8 +26,7 @@ test "a new trainee starts as on a first visit, and each carries on where she le
   tab = open_tab("/")
   first_stock = tab.texts(css(".stock"))
   rename(tab, "Trainee", "Tess")
-  _ = serve(tab)
-  move_on(tab)
+  work_shift(tab, [0])
   for control in ["In my head", "Sound", "Take 5c", "Take $2"] { tab.click(control) }
   tess = tab.screen()
 

@@ -3,7 +3,9 @@ import test_tabs { BoundingBox, BrowserTab, css, open_tab }
 import ./rules/money { Piece }
 import ./rules/samples { pieces, sale_of }
 import ./rules/till { Till }
-import ./trainee { lay_down, move_on, on_mat, open_at_till, open_with, work_shift }
+import ./trainee {
+  lay_down, move_on, on_mat, open_at_till, open_needing_a_fifty, open_with, work_shift,
+}
 
 with test_tabs
 
@@ -104,9 +106,7 @@ test "she can scroll back to the first piece, and any move brings the latest int
 
 test "the line about a note that stays comes and goes without moving a slot" {
   set_time_limit(2m)
-  var till = Till(pieces([2000, 2000, 5000, 5000, 10000]))
-  till.open_sale([sale_of([5020], [10000], extra: [20])], [])
-  tab = open_at_till(till)
+  tab = open_needing_a_fifty()
   tab.click("Safe drop")
   for width in widths {
     tab.resize(width, 700)

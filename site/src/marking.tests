@@ -1,9 +1,7 @@
 // Which skill a slip is put down to. On a first visit, $22.37 is paid with $30.
 import test_tabs { BrowserTab, css, open_tab }
-import ./rules/floats { float_for }
 import ./rules/samples { sale_of }
-import ./rules/till { Till }
-import ./trainee { lay_down, marks, move_on, open_at_till, open_with, work_shift }
+import ./trainee { lay_down, marks, move_on, open_with, work_shift }
 
 with test_tabs
 
@@ -45,7 +43,8 @@ test "ending between dollars after landing on one is a stumble on keeping count"
 }
 
 test "in her head, landing on a dollar goes by the start that's guessed" {
-  tab = open_and_pick("In my head")
+  tab = open_tab("/")
+  tab.click("In my head")
   hand_over(tab, "{right_change} 10c")
   expect remarks(tab) == ["10c too much", go_no_further] and marks(tab) == ["count stumble"]
 }
@@ -120,9 +119,7 @@ test "an empty slot or its key, between two pieces that go back, is no wobble" {
 }
 
 test "an empty slot or its key is no wobble in a till test either" {
-  var till = Till(float_for(1).pieces())
-  till.open_sale([sale_of([2237], [2000, 1000])], [])
-  tab = open_at_till(till, is_test: true)
+  tab = open_with(sale_of([2237], [2000, 1000]), is_test: true)
   swap_coins_and_try_the_empty_slot(tab)
   move_on(tab)
   work_shift(tab, [0; 7])

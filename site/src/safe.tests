@@ -4,7 +4,7 @@ import ./rules/samples { pieces, sale_of }
 import ./rules/till { Till }
 import ./trainee {
   add_trainee, amounts, behind_the_back_of, cash_due, choose, drill_key, figures, lay_down, marks,
-  move_on, on_mat, open_at_till, open_with, rename, serve, work_shift,
+  move_on, on_mat, open_at_till, open_needing_a_fifty, open_with, rename, work_shift,
 }
 
 with test_tabs
@@ -62,16 +62,9 @@ test "a payment can't be dropped until the next customer" {
   expect big_notes(tab) == ["none left", "none left"]
 }
 
-// The drawer can only make this customer's $50 of change with one of its $50 notes.
-fn open_needing_a_fifty(is_test: Bool) -> BrowserTab {
-  var till = Till(pieces([2000, 2000, 5000, 5000, 10000]))
-  till.open_sale([sale_of([5020], [10000], extra: [20])], [])
-  open_at_till(till, is_test: is_test)
-}
-
 test "a note that the change needs stays, and only in practice is she told why" {
   is_test = each(true, false)
-  tab = open_needing_a_fifty(is_test)
+  tab = open_needing_a_fifty(is_test: is_test)
   expect by_the_button(tab).is_empty()
   tab.click("Safe drop")
   why: List<Text> = if is_test { [] } else { ["The $50 note stays, since this change needs it."] }
@@ -159,9 +152,7 @@ test "a drop does nothing if another tab has just dropped, taken the note or han
 }
 
 test "a drop in a till test gives no help, and she can still pass" {
-  var till = Till(float_for(1).pieces())
-  till.open_sale([sale_of([1745], [2000])], [])
-  tab = open_at_till(till, is_test: true)
+  tab = open_with(sale_of([1745], [2000]), is_test: true)
   tab.click("Safe drop")
   expect by_the_button(tab) == ["In the safe: $50.00"] and tab.is_visible("Till test")
   expect tab.count(css(".choices, .figure")) == 0
@@ -171,7 +162,7 @@ test "a drop in a till test gives no help, and she can still pass" {
 }
 
 test "the safe is clear of the slots, even on a phone, and the keys work after a drop" {
-  tab = open_needing_a_fifty(false)
+  tab = open_needing_a_fifty()
   width = each(375, 1280)
   tab.resize(width, 800)
   tab.click("Safe drop")

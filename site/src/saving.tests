@@ -1,7 +1,7 @@
 import test_tabs { BrowserTab, css, open_blank_tab, open_tab }
 import ./trainee {
   add_trainee, choose, crew_rows, drill_key, figures, lay_down, marks, on_mat, open_saved, rename,
-  work_shift,
+  way, work_shift,
 }
 
 with test_tabs
@@ -37,7 +37,7 @@ fn open_from_before_the_crew(counts_aloud: Bool) -> BrowserTab {
 }
 
 test "progress from before there was a crew opens as it was, with its way of counting" {
-  (counts_aloud, way) = each((false, "In my head"), (true, "Out loud"))
+  (counts_aloud, her_way) = each((false, "In my head"), (true, "Out loud"))
   tab = open_from_before_the_crew(counts_aloud)
   expect tab.is_visible("Shift 2, customer 3 of 8") and tab.is_visible("Dazza, road train driver")
   expect tab.texts(css(".docket dd, .payment .cash")) == ["$7.89", "$3.49", "$11.38", "$20"]
@@ -48,7 +48,7 @@ test "progress from before there was a crew opens as it was, with its way of cou
   expect tab.texts(css(".standing")) == ["Solid", "Solid", "Getting there", "Getting there"]
   expect (tab.count(css(".mark-clean")), tab.count(css(".mark-stumble"))) == (20, 2)
   expect tab.texts(css(".earlier li")) == ["7 of 8 right, $0.05 short"]
-  expect tab.texts(css(".ways [aria-pressed=true]")) == [way] and not tab.is_visible(lost)
+  expect way(tab) == her_way and not tab.is_visible(lost)
   expect crew_rows(tab)
     == ["Trainee | Still training | 2 | Solid | Solid | Getting there | Getting there"]
   before = tab.screen()
@@ -57,7 +57,7 @@ test "progress from before there was a crew opens as it was, with its way of cou
   expect tab.screen() == before.replace("Trainee", "Tess")
   lay_down(tab, "5c")
   tab.reload()
-  expect on_mat(tab) == ["5c", "$2", "5c"] and tab.texts(css(".ways [aria-pressed=true]")) == [way]
+  expect on_mat(tab) == ["5c", "$2", "5c"] and way(tab) == her_way
 }
 
 // The page wrote this before there was a safe. Bo is at the till, and Tess is midway through a

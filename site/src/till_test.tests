@@ -2,12 +2,10 @@ import json
 import test_tabs { BrowserTab, css }
 import ./rules/crew { Crew }
 import ./rules/drill { Drill }
-import ./rules/floats { float_for }
 import ./rules/samples { after_shifts, sale_of, serve_rightly }
-import ./rules/till { Till }
 import ./trainee {
   add_trainee, amounts, behind_the_back_of, cash_due, change_owed, choose, crew_rows, drill_key,
-  lay_down, marks, move_on, open_at_till, open_saved, serve, way, work_shift,
+  lay_down, marks, move_on, open_saved, open_with, serve, way, work_shift,
 }
 
 with test_tabs
@@ -175,9 +173,7 @@ test "two tabs that cash up a test at once add its marks once" {
 
 test "on a phone, a test's cash-up shows what she stumbled on in each sale" {
   set_time_limit(2m)
-  var till = Till(float_for(1).pieces())
-  till.open_sale([sale_of([1721], [5000], extra: [20])], [])
-  tab = open_at_till(till, is_test: true)
+  tab = open_with(sale_of([1721], [5000], extra: [20]), is_test: true)
   tab.resize(375, 700)
   tab.click("Safe drop")
   lay_down(tab, "5c 10c 20c 20c 20c $2 $10 $20")

@@ -7,18 +7,27 @@ import ./rules/floats { float_for }
 import ./rules/learner { Plan, Reason }
 import ./rules/money { Piece }
 import ./rules/sale { Sale }
+import ./rules/samples { pieces, sale_of }
 import ./rules/shift { Visit }
 import ./rules/skills { Mark, Skill }
 import ./rules/till { Till }
 
 pub const drill_key = "counting-back.drill"
 
-// Opens the page with Dazza waiting on this sale. The first shift's drawer has no 50c coins, and
-// only two $2 coins.
-pub fn open_with(sale: Sale) -> BrowserTab {
-  var till = Till(float_for(1).pieces())
+// This has no 50c coins, and only two $2 coins.
+const first_drawer = float_for(1).pieces()
+
+// Opens the page with Dazza waiting on this sale, in practice or in a till test.
+pub fn open_with(sale: Sale, drawer: [Piece] = first_drawer, is_test: Bool = false) -> BrowserTab {
+  var till = Till(drawer)
   till.open_sale([sale], [])
-  open_at_till(till)
+  open_at_till(till, is_test: is_test)
+}
+
+// The drawer can only make this customer's $50 of change with one of its $50 notes.
+pub fn open_needing_a_fifty(is_test: Bool = false) -> BrowserTab {
+  drawer = pieces([2000, 2000, 5000, 5000, 10000])
+  open_with(sale_of([5020], [10000], extra: [20]), drawer: drawer, is_test: is_test)
 }
 
 // Opens the page on this till's open sale, in shift 1.
@@ -106,6 +115,7 @@ fn stock(tab: BrowserTab, piece: Piece) -> Int {
 
 pub fn move_on(tab: BrowserTab) { tab.click(css(".debrief .go")) }
 
+// The way of counting that's switched on.
 pub fn way(tab: BrowserTab) -> Text { tab.texts(css(".ways [aria-pressed=true]")).join(", ") }
 
 pub fn add_trainee(tab: BrowserTab, name: Str) {
@@ -136,6 +146,7 @@ pub fn crew_rows(tab: BrowserTab) -> List<Text> {
   cells.chunks(7).map(row => row.join(" | "))
 }
 
+// Serves a customer for each of the `mistakes`, which is how much too much to give, and moves on.
 pub fn work_shift(tab: BrowserTab, mistakes: [Int]) {
   for too_much in mistakes {
     expect serve(tab, too_much: too_much) == too_much
