@@ -1,6 +1,6 @@
 import test_tabs { css, open_tab, role, wait }
 import ./rules/samples { sale_of }
-import ./trainee { lay_down, on_mat, open_with, serve, way, work_shift }
+import ./trainee { on_mat, open_with, serve, way, work_shift }
 
 with test_tabs
 
@@ -73,18 +73,6 @@ test "sound stays on after a reload, and a sale works with it" {
   expect tab.attribute("Sound", "aria-pressed") == "true"
   _ = serve(tab)
   expect tab.is_visible("Spot on") and tab.count(role(:alert)) == 0
-}
-
-test "on a phone, the drawer stays still while she counts, and the verdict stays in sight" {
-  tab = open_with(sale_of([1262, 375, 600], [2000, 1000]))
-  tab.resize(375, 700)
-  counter_height = tab.bounding_box(css(".counter")).height
-  tab.click("$22.40")
-  lay_down(tab, "20c 20c 20c $1 $1 $5")
-  expect tab.bounding_box(css(".counter")).height == counter_height
-  tab.click("Hand it over")
-  expect tab.bounding_box(css("#verdict")).y > 0
-  expect not tab.overflows_horizontally(css("html"))
 }
 
 test "clicking at random breaks nothing" {

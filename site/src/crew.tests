@@ -1,10 +1,10 @@
 import json
 import test_tabs { BrowserTab, css, open_tab, role }
 import ./rules/crew { Crew }
-import ./rules/samples { after_shifts, serve_rightly }
+import ./rules/samples { after_shifts }
 import ./trainee {
-  add_trainee, choose, crew_rows, drill_key, lay_down, marks, on_mat, open_saved, rename, serve,
-  way, work_shift,
+  add_trainee, at_the_till, choose, crew_rows, drill_key, lay_down, marks, on_mat, open_saved,
+  rename, serve, way, work_shift,
 }
 
 with test_tabs
@@ -12,8 +12,6 @@ with test_tabs
 const unseen = "Not seen yet | Not seen yet | Not seen yet | Not seen yet"
 const taken = "Someone else in the crew already has that name."
 const blank = "A name needs at least one character, apart from spaces."
-
-fn at_the_till(tab: BrowserTab) -> Text { tab.texts(css("header .name")).join("") }
 
 test "a first visit has one trainee" {
   tab = open_tab("/")
@@ -188,49 +186,4 @@ test "every tab has the same trainee at the till" {
   expect at_the_till(tab) == "Bo" and on_mat(tab).is_empty()
   choose(tab, "Trainee")
   expect at_the_till(other) == "Trainee" and on_mat(other) == ["5c"]
-}
-
-fn widest_name(number: Int) -> Text { "W".repeat(19) + "ABCDEFGHIJKL"[number - 1..number] }
-
-// Twelve who are ready for the till, each on the last customer of another test.
-fn open_with_largest_crew() -> BrowserTab {
-  var drill = after_shifts(4)
-  drill.start_next_shift(1, is_test: true)
-  for seed in 0..7 { serve_rightly(edit drill, seed) }
-  var crew = Crew(drill)
-  crew.rename(1, widest_name(1))
-  for number in 2..=12 {
-    crew.add(widest_name(number))
-    crew.work_as(number, it => it = copy drill)
-  }
-
-  open_saved(json.encode(crew))
-}
-
-test "twelve of the widest names fit the top bar and the list, even on a phone" {
-  set_time_limit(2m)
-  tab = open_with_largest_crew()
-  width = each(375, 840, 1280)
-  tab.resize(width, 700)
-  expect not tab.overflows_horizontally(css("html"))
-  bar = tab.bounding_boxes(css(".roadhouse > header :is(h1, button, .who p, .progress)"))
-  for index, box in bar { expect not bar[..index].any(it => it.overlaps(box)) }
-  tab.click("Crew")
-  expect tab.texts(css(".crew .name")) == List.filled_by(12, index => widest_name(index + 1))
-  expect tab.count(css(".crew .standing")) == 48 and tab.count(css(".crew .ready")) == 12
-  expect not tab.overflows_horizontally(css(".crew, .crew div, .crew tbody :is(th, td)"))
-  parts = tab.bounding_boxes(css(".crew :is(button, .standing, .readiness)"))
-  for index, box in parts {
-    expect box.x >= 0.0 and box.x + box.width <= F64(width)
-    expect not parts[..index].any(it => it.overlaps(box))
-  }
-
-  for control in ["Rename {widest_name(12)}", "Remove {widest_name(11)}", "New trainee…"] {
-    tab.click(control)
-    expect not tab.overflows_horizontally(css("dialog"))
-    tab.click("Cancel")
-  }
-
-  tab.click(css(".crew .name", text: widest_name(6)))
-  expect at_the_till(tab) == widest_name(6)
 }

@@ -1,10 +1,13 @@
-// What has to stay still or show whole, at any width from 320 pixels. These run in Chromium.
+// What has to stay still, show whole or keep clear, from 320 pixels wide. These run in Chromium.
+import json
 import test_tabs { BoundingBox, BrowserTab, css, open_tab }
+import ./rules/crew { Crew }
 import ./rules/money { Piece }
-import ./rules/samples { pieces, sale_of }
+import ./rules/samples { after_shifts, pieces, sale_of, serve_rightly }
 import ./rules/till { Till }
 import ./trainee {
-  lay_down, move_on, on_mat, open_at_till, open_needing_a_fifty, open_with, work_shift,
+  at_the_till, lay_down, move_on, on_mat, open_at_till, open_needing_a_fifty, open_saved, open_with,
+  work_shift,
 }
 
 with test_tabs
@@ -19,6 +22,14 @@ fn is_inside(inner: BoundingBox, outer: BoundingBox) -> Bool {
     and outer.y <= inner.y + 0.5
     and inner.x + inner.width <= outer.x + outer.width + 0.5
     and inner.y + inner.height <= outer.y + outer.height + 0.5
+}
+
+fn expect_apart(boxes: [BoundingBox]) {
+  for index, box in boxes { expect not boxes[..index].any(it => it.overlaps(box)) }
+}
+
+fn expect_within_width(boxes: [BoundingBox], width: Int) {
+  for box in boxes { expect box.x >= 0.0 and box.x + box.width <= F64(width) }
 }
 
 fn is_latest_in_view(tab: BrowserTab) -> Bool {
@@ -104,6 +115,18 @@ test "she can scroll back to the first piece, and any move brings the latest int
   expect on_mat(tab).size == 14 and is_latest_in_view(tab)
 }
 
+test "on a phone, the drawer stays still while she counts, and the verdict stays in sight" {
+  tab = open_with(sale_of([1262, 375, 600], [2000, 1000]))
+  tab.resize(375, 700)
+  counter_height = tab.bounding_box(css(".counter")).height
+  tab.click("$22.40")
+  lay_down(tab, "20c 20c 20c $1 $1 $5")
+  expect tab.bounding_box(css(".counter")).height == counter_height
+  tab.click("Hand it over")
+  expect tab.bounding_box(css("#verdict")).y > 0
+  expect not tab.overflows_horizontally(css("html"))
+}
+
 test "the line about a note that stays comes and goes without moving a slot" {
   set_time_limit(2m)
   tab = open_needing_a_fifty()
@@ -115,14 +138,36 @@ test "the line about a note that stays comes and goes without moving a slot" {
   }
 }
 
+test "the safe is clear of the slots, even on a phone, and the keys work after a drop" {
+  tab = open_needing_a_fifty()
+  width = each(375, 1280)
+  tab.resize(width, 800)
+  tab.click("Safe drop")
+  parts = tab.bounding_boxes(css(".safe :is(button, p), .slot"))
+  expect parts.size == 14 and not tab.overflows_horizontally(css("html, .safe"))
+  expect parts.all(it => it.y + it.height <= 800.0)
+  expect_within_width(parts, width)
+  expect_apart(parts)
+  tab.press("r")
+  expect on_mat(tab) == ["$50"]
+}
+
+test "the message about lost progress is clear of the till, which stays still when it goes" {
+  tab = open_saved("oops")
+  tab.resize(each(375, 1280), 800)
+  (message, counter) = (tab.bounding_box(css(".alert")), tab.bounding_box(css(".counter")))
+  expect message.y > 0 and message.y + message.height <= counter.y
+  lay_down(tab, "5c")
+  expect tab.bounding_box(css(".counter")) == counter
+}
+
 // No cell is cut off, spills over another or has to be scrolled to.
 fn expect_whole_ledger(tab: BrowserTab) {
   expect not tab.overflows_horizontally(css("html, .cash-up, .ledger div, tbody :is(th, td)"))
   ledger = tab.bounding_box(css(".ledger"))
   cells = tab.bounding_boxes(css("tbody :is(th, td)"))
-  for index, cell in cells {
-    expect is_inside(cell, ledger) and not cells[..index].any(it => it.overlaps(cell))
-  }
+  expect cells.all(cell => is_inside(cell, ledger))
+  expect_apart(cells)
 
   // A figure loses its cents to a "…" if it's wider than its cell by even part of a pixel.
   for pair in tab.bounding_boxes(css("td:has(.mistake), .mistake")).chunks(2) {
@@ -142,6 +187,24 @@ test "the cash-up shows all of a sale with three stumbles, on a phone, a tablet 
       == ["Rounding, Extra coins, Crossing a dollar", "+$2.45"]
     expect_whole_ledger(tab)
   }
+}
+
+test "on a phone, a test's cash-up shows what she stumbled on in each sale" {
+  set_time_limit(2m)
+  tab = open_with(sale_of([1721], [5000], extra: [20]), is_test: true)
+  tab.resize(375, 700)
+  tab.click("Safe drop")
+  lay_down(tab, "5c 10c 20c 20c 20c $2 $10 $20")
+  tab.click("Hand it over")
+  move_on(tab)
+  work_shift(tab, [1000, 0, 0, 0, 0, 0, 0])
+  expect tab.is_visible("Rounding, Extra coins")
+    and tab.is_visible(css("td", text: "Keeping count"))
+  expect tab.texts(css("tbody tr > :nth-child(6)")).filter(it => it != "")
+    == ["Rounding, Extra coins", "Keeping count"]
+  expect tab.texts(css("tbody tr:nth-child(2) > *"))[3..] == ["Keeping count", "−$10.00"]
+  expect_whole_ledger(tab)
+  expect_within_width(tab.bounding_boxes(css("tbody :is(th, td)")), 375)
 }
 
 // The last sale has the most stumbles that one can, and more given away than a shift takes in.
@@ -180,4 +243,45 @@ test "in every layout, the widest cash-up shows whole, however it's sorted" {
       expect_whole_ledger(tab)
     }
   }
+}
+
+fn widest_name(number: Int) -> Text { "W".repeat(19) + "ABCDEFGHIJKL"[number - 1..number] }
+
+// Twelve who are ready for the till, each on the last customer of another test.
+fn open_with_largest_crew() -> BrowserTab {
+  var drill = after_shifts(4)
+  drill.start_next_shift(1, is_test: true)
+  for seed in 0..7 { serve_rightly(edit drill, seed) }
+  var crew = Crew(drill)
+  crew.rename(1, widest_name(1))
+  for number in 2..=12 {
+    crew.add(widest_name(number))
+    crew.work_as(number, it => it = copy drill)
+  }
+
+  open_saved(json.encode(crew))
+}
+
+test "twelve of the widest names fit the top bar and the list, even on a phone" {
+  set_time_limit(2m)
+  tab = open_with_largest_crew()
+  width = each(375, 840, 1280)
+  tab.resize(width, 700)
+  expect not tab.overflows_horizontally(css("html"))
+  expect_apart(tab.bounding_boxes(css(".roadhouse > header :is(h1, button, .who p, .progress)")))
+  tab.click("Crew")
+  expect tab.texts(css(".crew .name")) == List.filled_by(12, index => widest_name(index + 1))
+  expect tab.count(css(".crew .standing")) == 48 and tab.count(css(".crew .ready")) == 12
+  expect not tab.overflows_horizontally(css(".crew, .crew div, .crew tbody :is(th, td)"))
+  parts = tab.bounding_boxes(css(".crew :is(button, .standing, .readiness)"))
+  expect_within_width(parts, width)
+  expect_apart(parts)
+  for control in ["Rename {widest_name(12)}", "Remove {widest_name(11)}", "New trainee…"] {
+    tab.click(control)
+    expect not tab.overflows_horizontally(css("dialog"))
+    tab.click("Cancel")
+  }
+
+  tab.click(css(".crew .name", text: widest_name(6)))
+  expect at_the_till(tab) == widest_name(6)
 }

@@ -160,19 +160,3 @@ test "a drop in a till test gives no help, and she can still pass" {
   expect reckoning(tab)[3] == "To the safe −$50.00" and tab.is_visible("The drawer is balanced")
   expect tab.texts(css(".result")) == ["Passed. Ready for the till."]
 }
-
-test "the safe is clear of the slots, even on a phone, and the keys work after a drop" {
-  tab = open_needing_a_fifty()
-  width = each(375, 1280)
-  tab.resize(width, 800)
-  tab.click("Safe drop")
-  parts = tab.bounding_boxes(css(".safe :is(button, p), .slot"))
-  expect parts.size == 14 and not tab.overflows_horizontally(css("html, .safe"))
-  for index, box in parts {
-    expect box.x >= 0.0 and box.x + box.width <= F64(width) and box.y + box.height <= 800.0
-    expect not parts[..index].any(it => it.overlaps(box))
-  }
-
-  tab.press("r")
-  expect on_mat(tab) == ["$50"]
-}

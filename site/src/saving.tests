@@ -113,12 +113,3 @@ test "a first visit and a new trainee aren't told of lost progress" {
   tab.reload()
   expect not tab.is_visible(lost)
 }
-
-test "the message is clear of the till, which stays still when it goes" {
-  tab = open_saved("oops")
-  tab.resize(each(375, 1280), 800)
-  (message, counter) = (tab.bounding_box(css(".alert")), tab.bounding_box(css(".counter")))
-  expect message.y > 0 and message.y + message.height <= counter.y
-  lay_down(tab, "5c")
-  expect tab.bounding_box(css(".counter")) == counter
-}

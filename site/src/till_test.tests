@@ -2,10 +2,10 @@ import json
 import test_tabs { BrowserTab, css }
 import ./rules/crew { Crew }
 import ./rules/drill { Drill }
-import ./rules/samples { after_shifts, sale_of, serve_rightly }
+import ./rules/samples { after_shifts, serve_rightly }
 import ./trainee {
   add_trainee, amounts, behind_the_back_of, cash_due, change_owed, choose, crew_rows, drill_key,
-  lay_down, marks, move_on, open_saved, open_with, serve, way, work_shift,
+  lay_down, marks, move_on, open_saved, serve, way, work_shift,
 }
 
 with test_tabs
@@ -169,25 +169,4 @@ test "two tabs that cash up a test at once add its marks once" {
   saved = tab.stored(:local, drill_key)
   move_on(tab)
   expect tab.stored(:local, drill_key) == saved and tab.count(css(".mark-stumble")) == 1
-}
-
-test "on a phone, a test's cash-up shows what she stumbled on in each sale" {
-  set_time_limit(2m)
-  tab = open_with(sale_of([1721], [5000], extra: [20]), is_test: true)
-  tab.resize(375, 700)
-  tab.click("Safe drop")
-  lay_down(tab, "5c 10c 20c 20c 20c $2 $10 $20")
-  tab.click("Hand it over")
-  move_on(tab)
-  work_shift(tab, [1000, 0, 0, 0, 0, 0, 0])
-  expect tab.is_visible("Rounding, Extra coins")
-    and tab.is_visible(css("td", text: "Keeping count"))
-  expect tab.texts(css("tbody tr > :nth-child(6)")).filter(it => it != "")
-    == ["Rounding, Extra coins", "Keeping count"]
-  expect tab.texts(css("tbody tr:nth-child(2) > *"))[3..] == ["Keeping count", "−$10.00"]
-  expect not tab.overflows_horizontally(css("html, .cash-up, .ledger div, tbody :is(th, td)"))
-  cells = tab.bounding_boxes(css("tbody :is(th, td)"))
-  for index, box in cells {
-    expect box.x + box.width <= 375.0 and not cells[..index].any(it => it.overlaps(box))
-  }
 }

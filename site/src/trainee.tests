@@ -118,6 +118,8 @@ pub fn move_on(tab: BrowserTab) { tab.click(css(".debrief .go")) }
 // The way of counting that's switched on.
 pub fn way(tab: BrowserTab) -> Text { tab.texts(css(".ways [aria-pressed=true]")).join(", ") }
 
+pub fn at_the_till(tab: BrowserTab) -> Text { tab.texts(css("header .name")).join("") }
+
 pub fn add_trainee(tab: BrowserTab, name: Str) {
   tab.click("Crew")
   tab.click("New trainee…")
