@@ -1,17 +1,18 @@
+// The page as a whole: a first visit, Bev's note, the help and the sound.
 import test_tabs { css, open_tab, role, wait }
-import ./rules/samples { sale_of }
-import ./trainee { on_mat, open_with, serve, way, work_shift }
+import ./rules/samples { after_shifts }
+import ./trainee { on_mat, open_with_progress, serve }
 
 with test_tabs
 
-test "a sale can be made from the keyboard" {
-  tab = open_with(sale_of([1285], [2000]))
-  for key in "backspace 1 2 5 backspace 6 q".words() { tab.press(key) }
-  expect on_mat(tab) == ["5c", "10c", "$2", "$5"]
-  for key in "h h 1".words() { tab.press(key) }
-  expect tab.is_visible("Spot on")
-  tab.press("enter")
-  expect tab.is_visible("Shift 1, customer 2 of 8") and on_mat(tab).is_empty()
+test "a first visit says what the float lacks, and has seen no skill yet" {
+  tab = open_tab("/")
+  expect tab.texts(css(".boss b")) == ["no 50c coins", "hardly any $2 coins"]
+  expect tab.texts(css(".skill h3"))
+    == ["Rounding", "Crossing a dollar", "Extra coins", "Keeping count"]
+  expect tab.texts(css(".standing")) == List.filled(4, "Not seen yet")
+  expect tab.is_visible("Shift 1, customer 1 of 8")
+  expect tab.is_visible("Let’s see how you go with rounding.")
 }
 
 test "the keyboard can find out what each icon button does" {
@@ -37,33 +38,14 @@ test "the lesson's counts add up, and keys don't reach the drawer behind it" {
   expect on_mat(tab).is_empty()
 }
 
-test "a new trainee starts afresh, but only once that's confirmed" {
-  tab = open_tab("/")
-  work_shift(tab, [0])
-  tab.click("Crew")
-  tab.click("New trainee…")
-  tab.type(role(:field, "Name"), "Bo")
-  tab.click("Cancel")
-  expect tab.count(css(".mark-clean")) == 3
-  tab.click("New trainee…")
-  tab.type(role(:field, "Name"), "Bo")
-  tab.click("Add")
-  expect tab.is_visible("Shift 1, customer 1 of 8") and tab.count(css(".mark-clean")) == 0
-}
-
-test "a new trainee starts out loud, and keeps the sound" {
-  tab = open_tab("/")
-  for control in ["In my head", "Sound", "Crew", "New trainee…"] { tab.click(control) }
-  tab.type(role(:field, "Name"), "Bo")
-  is_added = each(true, false)
-  tab.click(if is_added { "Add" } else { "Cancel" })
-  if not is_added { tab.click("Back to the till") }
-  for _ in 0..2 {
-    expect way(tab) == if is_added { "Out loud" } else { "In my head" }
-    expect tab.is_visible("What’s $22.37 in cash?") == is_added
-    expect tab.attribute(role(:button, "Sound"), "aria-pressed") == "true"
-    tab.reload()
-  }
+test "the help explains the safe, the crew and the test, and has no lesson during one" {
+  tab = open_with_progress(after_shifts(2))
+  is_test = each(true, false)
+  tab.click(if is_test { "Take the till test" } else { "Start shift 3" })
+  tab.click("How to count back")
+  expect tab.texts(css(".help h3")) == ["The safe", "The crew", "The till test"]
+  expect tab.has_text(css(".help"), "Round the total") != is_test
+  expect (tab.count(css(".help .figure")) == 0) == is_test
 }
 
 test "sound stays on after a reload, and a sale works with it" {

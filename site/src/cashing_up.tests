@@ -1,3 +1,4 @@
+// The end of a shift: the balance, the list of sales and the closing advice.
 import test_tabs { BrowserTab, css, open_tab }
 import ./rules/samples { sale_of }
 import ./trainee { amounts, cash_due, open_with, serve, work_shift }
@@ -99,4 +100,16 @@ test "a clean shift with all four solid is praised" {
   expect tab.texts(css(".outlook")) == ["All four are solid. Now try it in your head."]
   tab.click("In my head")
   expect tab.texts(css(".outlook")) == ["All four are solid. Keep it up."]
+}
+
+test "a finished shift is remembered" {
+  tab = open_tab("/")
+  work_shift(tab, [-100, 0, 0, 0, 0, 0, 0, 0])
+  tab.click("Start shift 2")
+  expect tab.texts(css(".earlier li")) == ["7 of 8 right, $1.00 over"]
+  expect tab.is_visible("Shift 2, customer 1 of 8")
+  expect tab.texts(css(".boss b")) == ["no 10c coins", "hardly any $5 notes"]
+
+  // What the page has learned carries over, so no skill is met for the first time.
+  expect not tab.texts(css(".outlook"))[0].starts_with("Let’s see")
 }

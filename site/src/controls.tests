@@ -2,8 +2,8 @@
 import test_tabs { BrowserTab, css, open_tab }
 import ./rules/samples { sale_of }
 import ./trainee {
-  add_trainee, behind_the_back_of, choose, drill_key, lay_down, move_on, on_mat, open_with,
-  work_shift,
+  add_trainee, behind_the_back_of, choose, drill_key, hand_over, lay_down, move_on, on_mat,
+  open_with, work_shift,
 }
 
 with test_tabs
@@ -19,10 +19,19 @@ fn open_with_every_piece() -> BrowserTab {
 
 test "each slot gives its own piece, and all of them are handed over" {
   tab = open_with_every_piece()
-  lay_down(tab, every_piece)
-  tab.click("Hand it over")
+  hand_over(tab, every_piece)
   expect on_mat(tab).join(" ") == every_piece
   expect tab.texts(css("#verdict p")) == ["You gave $188.85"]
+}
+
+test "a sale can be made from the keyboard" {
+  tab = open_with(sale_of([1285], [2000]))
+  for key in "backspace 1 2 5 backspace 6 q".words() { tab.press(key) }
+  expect on_mat(tab) == ["5c", "10c", "$2", "$5"]
+  for key in "h h 1".words() { tab.press(key) }
+  expect tab.is_visible("Spot on")
+  tab.press("enter")
+  expect tab.is_visible("Shift 1, customer 2 of 8") and on_mat(tab).is_empty()
 }
 
 test "each key gives its own piece" {

@@ -1,6 +1,7 @@
+// The counter while she counts: the questions, the mat and the running figures.
 import test_tabs { css, open_tab }
 import ./rules/samples { sale_of }
-import ./trainee { drill_key, figures, lay_down, on_mat, open_with }
+import ./trainee { figures, lay_down, on_mat, open_with }
 
 with test_tabs
 
@@ -63,16 +64,6 @@ test "a count that's half done survives a reload, and is shared with another tab
   lay_down(other, "10c")
   lay_down(tab, "$2")
   expect figures(tab) == ["$17.85", "$17.90", "$18.00", "$20.00"] and figures(other) == figures(tab)
-}
-
-test "the drill works when what's saved is damaged, and nothing more can be saved" {
-  tab = open_tab("/")
-  tab.store(:local, drill_key, `{"shift": 7}`)
-  tab.reload()
-  tab.set_storage_full(true)
-  tab.click("$22.35")
-  lay_down(tab, "5c 20c")
-  expect figures(tab) == ["$22.35", "$22.40", "$22.60"]
 }
 
 test "a double click answers only one question" {

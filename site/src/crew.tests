@@ -1,3 +1,4 @@
+// Adding, choosing, renaming and removing trainees.
 import json
 import test_tabs { BrowserTab, css, open_tab, role }
 import ./rules/crew { Crew }
@@ -50,6 +51,35 @@ test "a new trainee starts as on a first visit, and each carries on where she le
     "Tess | Still training | 1 | Getting there | Getting there | Not seen yet | Getting there",
     "Heather 2 | Still training | 1 | Not seen yet | Shaky | Not seen yet | Not seen yet",
   ]
+}
+
+test "a new trainee starts afresh, but only once that's confirmed" {
+  tab = open_tab("/")
+  work_shift(tab, [0])
+  tab.click("Crew")
+  tab.click("New trainee…")
+  tab.type(role(:field, "Name"), "Bo")
+  tab.click("Cancel")
+  expect tab.count(css(".mark-clean")) == 3
+  tab.click("New trainee…")
+  tab.type(role(:field, "Name"), "Bo")
+  tab.click("Add")
+  expect tab.is_visible("Shift 1, customer 1 of 8") and tab.count(css(".mark-clean")) == 0
+}
+
+test "a new trainee starts out loud, and keeps the sound" {
+  tab = open_tab("/")
+  for control in ["In my head", "Sound", "Crew", "New trainee…"] { tab.click(control) }
+  tab.type(role(:field, "Name"), "Bo")
+  is_added = each(true, false)
+  tab.click(if is_added { "Add" } else { "Cancel" })
+  if not is_added { tab.click("Back to the till") }
+  for _ in 0..2 {
+    expect way(tab) == if is_added { "Out loud" } else { "In my head" }
+    expect tab.is_visible("What’s $22.37 in cash?") == is_added
+    expect tab.attribute(role(:button, "Sound"), "aria-pressed") == "true"
+    tab.reload()
+  }
 }
 
 // Each has made a sale, and Heather 2 is at the till.

@@ -1,13 +1,13 @@
+// What she's shown once the change has been handed over.
 import test_tabs { css }
 import ./rules/samples { sale_of }
-import ./trainee { figures, lay_down, on_mat, open_with, serve }
+import ./trainee { figures, hand_over, lay_down, on_mat, open_with, serve }
 
 with test_tabs
 
 test "any correct combination is accepted, in any order" {
   tab = open_with(sale_of([1783], [2000]))
-  lay_down(tab, each("5c 10c $2", "$2 10c 5c", "5c $1 5c $1 5c"))
-  tab.click("Hand it over")
+  hand_over(tab, each("5c 10c $2", "$2 10c 5c", "5c $1 5c $1 5c"))
   expect tab.is_visible("Spot on") and tab.is_visible("A clean count")
   expect tab.texts(css(".working")) == ["$20.00 paid − $17.85 in cash = $2.15 change"]
 }
@@ -28,23 +28,12 @@ test "a rounding slip is explained, and both counts are shown from the right sta
 
 test "an ignored coin is noticed, and the example does without the 50c that the drawer lacks" {
   tab = open_with(sale_of([1770], [2000], extra: [20]))
-  lay_down(tab, "10c 20c $2")
-  tab.click("Hand it over")
+  hand_over(tab, "10c 20c $2")
   expect tab.is_visible("20c too little") and tab.texts(css(".stumble b")) == ["Extra coins"]
   expect tab.texts(css(".example .cash")) == ["10c", "20c", "20c", "$2"]
   expect figures(tab) == ["$17.50", "$17.60", "$17.80", "$19.80"]
   expect tab.is_visible("It should have ended on $20.")
   expect tab.texts(css(".working")) == ["$20.20 paid − $17.70 in cash = $2.50 change"]
-}
-
-test "a slip that she puts right costs nothing, but is noticed" {
-  tab = open_with(sale_of([1785], [2000]))
-  lay_down(tab, "20c")
-  tab.click("Put back 20c")
-  lay_down(tab, "5c 10c $2")
-  tab.click("Hand it over")
-  expect tab.is_visible("Spot on")
-  expect tab.texts(css("#remarks b")) == ["Crossing a dollar: no harm done"]
 }
 
 test "a total that rounds to the note needs no change" {

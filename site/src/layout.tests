@@ -6,8 +6,8 @@ import ./rules/money { Piece }
 import ./rules/samples { after_shifts, pieces, sale_of, serve_rightly }
 import ./rules/till { Till }
 import ./trainee {
-  at_the_till, lay_down, move_on, on_mat, open_at_till, open_needing_a_fifty, open_saved, open_with,
-  work_shift,
+  at_the_till, hand_over, lay_down, move_on, on_mat, open_at_till, open_needing_a_fifty, open_saved,
+  open_with, work_shift,
 }
 
 with test_tabs
@@ -194,8 +194,7 @@ test "on a phone, a test's cash-up shows what she stumbled on in each sale" {
   tab = open_with(sale_of([1721], [5000], extra: [20]), is_test: true)
   tab.resize(375, 700)
   tab.click("Safe drop")
-  lay_down(tab, "5c 10c 20c 20c 20c $2 $10 $20")
-  tab.click("Hand it over")
+  hand_over(tab, "5c 10c 20c 20c 20c $2 $10 $20")
   move_on(tab)
   work_shift(tab, [1000, 0, 0, 0, 0, 0, 0])
   expect tab.is_visible("Rounding, Extra coins")

@@ -1,7 +1,7 @@
-// Which skill a slip is put down to. On a first visit, $22.37 is paid with $30.
+// Which skill gets which mark. On a first visit, $22.37 is paid with $30.
 import test_tabs { BrowserTab, css, open_tab }
 import ./rules/samples { sale_of }
-import ./trainee { lay_down, marks, move_on, open_with, work_shift }
+import ./trainee { change_owed, hand_over, lay_down, marks, move_on, open_with, work_shift }
 
 with test_tabs
 
@@ -15,16 +15,68 @@ fn open_and_pick(figure: Str) -> BrowserTab {
   tab
 }
 
-fn hand_over(tab: BrowserTab, labels: Str) {
-  lay_down(tab, labels)
-  tab.click("Hand it over")
-}
-
 fn remarks(tab: BrowserTab) -> List<Text> { tab.texts(css("#verdict h2, #remarks p")) }
 
 fn expect_a_clean_count(tab: BrowserTab) {
   expect tab.is_visible("Spot on") and tab.texts(css("#remarks b")) == ["A clean count"]
   expect marks(tab) == ["rounding clean", "dollar clean", "count clean"]
+}
+
+test "keeping count is ticked from $5 of change, but can be stumbled on with less" {
+  (total, pile, verdict, mark) = each(
+    (1500, "$2 $2 $1", "Spot on", "count clean"),
+    (1505, "5c 10c 20c 20c 20c 20c $2 $2", "Spot on", "dollar clean"),
+    (1800, "$1", "$1 too little", "count stumble"),
+  )
+  tab = open_with(sale_of([total], [2000]))
+  hand_over(tab, pile)
+  expect tab.is_visible(verdict) and marks(tab) == [mark]
+}
+
+test "rounding the silver away earns no tick for crossing a dollar" {
+  tab = open_with(sale_of([1797], [2000]))
+  if each(true, false) { tab.click("$18.00") }
+  hand_over(tab, each("$2", "20c 20c 20c 20c 20c $1"))
+  expect tab.texts(css(".standing")) == ["Shaky", "Not seen yet", "Not seen yet", "Not seen yet"]
+}
+
+test "overlooking one of two extra coins is a stumble on extra coins" {
+  tab = open_with(sale_of([1720], [2000], extra: [200, 20]))
+  hand_over(tab, each("$1 $2", "20c 20c 20c 20c $2 $2"))
+  expect tab.texts(css(".stumble b")) == ["Extra coins"]
+  move_on(tab)
+  expect tab.is_visible("You stumbled on extra coins, so here’s another go.")
+}
+
+test "losing count is a stumble, and is listed at the cash-up" {
+  tab = open_with(sale_of([1285], [5000]))
+  hand_over(tab, "5c 10c $2 $5 $20")
+  expect tab.is_visible("$10 too little") and tab.texts(css(".stumble b")) == ["Keeping count"]
+  expect tab.texts(css(".stumble p")) == ["Keep counting until you reach $50, and go no further."]
+  expect marks(tab) == ["count stumble"] and tab.count(css(".pips .wrong")) == 1
+  move_on(tab)
+  work_shift(tab, [0; 7])
+  expect tab.is_visible("The drawer is $10.00 over")
+  expect tab.texts(css("tbody :is(th, td)"))[5..7] == ["Keeping count", "+$10.00"]
+}
+
+test "the right total still earns its tick when she then loses count" {
+  tab = open_with(sale_of([1283], [5000]))
+  tab.click("$12.85")
+  hand_over(tab, "5c 10c $2 $5 $20")
+  expect tab.is_visible("$10 too little") and tab.texts(css(".stumble b")) == ["Keeping count"]
+  expect marks(tab) == ["rounding clean", "count stumble"]
+  move_on(tab)
+  expect tab.is_visible("You stumbled on keeping count, so here’s another go.")
+  expect change_owed(tab) >= 500
+}
+
+test "a wrong total and a lost count are both stumbles" {
+  tab = open_with(sale_of([1283], [5000]))
+  tab.click("$12.80")
+  hand_over(tab, "20c $2 $5 $20")
+  expect tab.texts(css(".stumble b")) == ["Rounding", "Keeping count"]
+  expect marks(tab) == ["rounding stumble", "count stumble"]
 }
 
 test "ending between dollars after landing on one is a stumble on keeping count" {
@@ -59,6 +111,23 @@ test "going on past the payment is a stumble on keeping count, even in a small s
   tab = open_with(sale_of([1935], [2000]))
   hand_over(tab, "5c 20c 20c 20c 10c")
   expect tab.is_visible("10c too much") and marks(tab) == ["count stumble"]
+}
+
+test "a call that she takes back is marked as a wobble" {
+  tab = open_with(sale_of([1798], [2000]))
+  tab.click("$17.95")
+  tab.click("Start again")
+  hand_over(tab, "$2")
+  expect tab.count(css("#skill-rounding .mark-wobble")) == 1
+}
+
+test "a slip that she puts right costs nothing, but is noticed" {
+  tab = open_with(sale_of([1785], [2000]))
+  lay_down(tab, "20c")
+  tab.click("Put back 20c")
+  hand_over(tab, "5c 10c $2")
+  expect tab.is_visible("Spot on")
+  expect tab.texts(css("#remarks b")) == ["Crossing a dollar: no harm done"]
 }
 
 test "a stray coin that goes back after she landed on a dollar is no wobble" {

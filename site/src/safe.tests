@@ -1,10 +1,12 @@
+// Dropping big notes in the safe.
 import test_tabs { BrowserTab, css, open_tab }
 import ./rules/floats { float_for }
 import ./rules/samples { pieces, sale_of }
 import ./rules/till { Till }
 import ./trainee {
-  add_trainee, amounts, behind_the_back_of, cash_due, choose, drill_key, figures, lay_down, marks,
-  move_on, on_mat, open_at_till, open_needing_a_fifty, open_with, rename, work_shift,
+  add_trainee, amounts, behind_the_back_of, cash_due, choose, drill_key, figures, hand_over,
+  lay_down, marks, move_on, on_mat, open_at_till, open_needing_a_fifty, open_with, rename,
+  work_shift,
 }
 
 with test_tabs
@@ -31,8 +33,7 @@ test "a drop empties just the $50 slot, and her marks are as they'd be without i
   }
 
   tab.click("$22.35")
-  lay_down(tab, "5c 20c 20c 20c $2 $5")
-  tab.click("Hand it over")
+  hand_over(tab, "5c 20c 20c 20c $2 $5")
   expect tab.is_visible("Spot on") and tab.is_visible("A clean count")
   expect marks(tab) == ["rounding clean", "dollar clean", "count clean"]
 }
@@ -52,8 +53,7 @@ test "a payment can't be dropped until the next customer" {
   tab = open_with(sale_of([8120], [10000]))
   tab.click("Safe drop")
   expect by_the_button(tab) == ["In the safe: $50.00"] and tab.is_disabled("Safe drop")
-  lay_down(tab, "20c 20c 20c 20c $1 $2 $5 $10")
-  tab.click("Hand it over")
+  hand_over(tab, "20c 20c 20c 20c $1 $2 $5 $10")
   expect tab.is_visible("Spot on")
   move_on(tab)
   expect big_notes(tab) == ["none left", "1 left"]
@@ -70,8 +70,7 @@ test "a note that the change needs stays, and only in practice is she told why" 
   why: List<Text> = if is_test { [] } else { ["The $50 note stays, since this change needs it."] }
   expect by_the_button(tab) == [Text("In the safe: $150.00")] + why
   expect big_notes(tab) == ["1 left", "none left"] and tab.is_disabled("Safe drop")
-  lay_down(tab, "$50")
-  tab.click("Hand it over")
+  hand_over(tab, "$50")
   expect tab.is_visible(if is_test { "Handed over" } else { "Spot on" })
 }
 

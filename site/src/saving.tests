@@ -1,3 +1,4 @@
+// Progress that an older page saved, or that can't be read.
 import test_tabs { BrowserTab, css, open_blank_tab, open_tab }
 import ./trainee {
   add_trainee, choose, crew_rows, drill_key, figures, lay_down, marks, on_mat, open_saved, rename,
@@ -95,6 +96,16 @@ test "she's told that her progress couldn't be read, until she makes a move" {
   expect not tab.is_visible(lost)
   tab.reload()
   expect not tab.is_visible(lost)
+}
+
+test "the drill works when what's saved is damaged, and nothing more can be saved" {
+  tab = open_tab("/")
+  tab.store(:local, drill_key, `{"shift": 7}`)
+  tab.reload()
+  tab.set_storage_full(true)
+  tab.click("$22.35")
+  lay_down(tab, "5c 20c")
+  expect figures(tab) == ["$22.35", "$22.40", "$22.60"]
 }
 
 test "the message goes with a move even if that can't be saved" {

@@ -1,16 +1,12 @@
-import json
+// Taking the till test.
 import test_tabs { BrowserTab, css }
-import ./rules/crew { Crew }
-import ./rules/drill { Drill }
 import ./rules/samples { after_shifts, serve_rightly }
 import ./trainee {
   add_trainee, amounts, behind_the_back_of, cash_due, change_owed, choose, crew_rows, drill_key,
-  lay_down, marks, move_on, open_saved, serve, way, work_shift,
+  lay_down, marks, move_on, open_saved, open_with_progress, serve, way, work_shift,
 }
 
 with test_tabs
-
-fn open_at(drill: Drill) -> BrowserTab { open_saved(json.encode(Crew(drill))) }
 
 fn readiness(tab: BrowserTab) -> List<Text> {
   crew_rows(tab).map(row => Text(row.split('|').list()[1].trim()))
@@ -18,7 +14,7 @@ fn readiness(tab: BrowserTab) -> List<Text> {
 
 test "she passes with eight out of eight, and stays ready whatever she does in practice" {
   set_time_limit(2m)
-  tab = open_at(after_shifts(2))
+  tab = open_with_progress(after_shifts(2))
   add_trainee(tab, "Bo")
   choose(tab, "Trainee")
   expect tab.texts(css(".outlook")) == ["All four are solid. Now try it in your head."]
@@ -78,7 +74,7 @@ fn reaction(tab: BrowserTab) -> List<Text> {
 
 test "mistakes that cancel out aren't given away during a test, and fail it" {
   set_time_limit(2m)
-  tab = open_at(after_shifts(4))
+  tab = open_with_progress(after_shifts(4))
   add_trainee(tab, "Bo")
   choose(tab, "Trainee")
   tab.click("Take the till test")
@@ -120,7 +116,7 @@ test "mistakes that cancel out aren't given away during a test, and fail it" {
 }
 
 test "a test's marks are added once, at the cash-up, and bring a second try in the next shift" {
-  tab = open_at(after_shifts(2))
+  tab = open_with_progress(after_shifts(2))
   tab.click("Take the till test")
   marks_before = marks(tab)
   work_shift(tab, [0; 7])
@@ -137,18 +133,8 @@ test "a test's marks are added once, at the cash-up, and bring a second try in t
   expect tab.is_visible("You stumbled on keeping count, so here’s another go.")
 }
 
-test "the help explains the safe, the crew and the test, and has no lesson during one" {
-  tab = open_at(after_shifts(2))
-  is_test = each(true, false)
-  tab.click(if is_test { "Take the till test" } else { "Start shift 3" })
-  tab.click("How to count back")
-  expect tab.texts(css(".help h3")) == ["The safe", "The crew", "The till test"]
-  expect tab.has_text(css(".help"), "Round the total") != is_test
-  expect (tab.count(css(".help .figure")) == 0) == is_test
-}
-
 test "a tab that has fallen behind can't restart a test, leave it or change the way of counting" {
-  tab = open_at(after_shifts(2))
+  tab = open_with_progress(after_shifts(2))
   behind_the_back_of(tab, other => {
     other.click("Take the till test")
     lay_down(other, "5c")
@@ -163,7 +149,7 @@ test "two tabs that cash up a test at once add its marks once" {
   var drill = after_shifts(2)
   drill.start_next_shift(1, is_test: true)
   for seed in 0..7 { serve_rightly(edit drill, seed) }
-  tab = open_at(drill)
+  tab = open_with_progress(drill)
   expect serve(tab, too_much: 1000) == 1000
   behind_the_back_of(tab, move_on)
   saved = tab.stored(:local, drill_key)

@@ -2,7 +2,9 @@
 import json
 import test_tabs { BrowserTab, css, open_blank_tab, open_tab, role }
 import ./rules/change { find_change }
+import ./rules/crew { Crew }
 import ./rules/customers { Customer }
+import ./rules/drill { Drill }
 import ./rules/floats { float_for }
 import ./rules/learner { Plan, Reason }
 import ./rules/money { Piece }
@@ -48,6 +50,9 @@ pub fn open_at_till(till: Till, is_test: Bool = false) -> BrowserTab {
   open_saved(`{"shift": {` + fields.join(", ") + `}}`)
 }
 
+// Opens the page on a crew of one, who has got this far.
+pub fn open_with_progress(drill: Drill) -> BrowserTab { open_saved(json.encode(Crew(drill))) }
+
 pub fn open_saved(progress: Str, browser: Str = "tab") -> BrowserTab {
   tab = open_blank_tab(browser: browser)
   tab.store(:local, drill_key, progress)
@@ -57,6 +62,11 @@ pub fn open_saved(progress: Str, browser: Str = "tab") -> BrowserTab {
 
 pub fn lay_down(tab: BrowserTab, labels: Str) {
   for label in labels.words() { tab.click("Take {label}") }
+}
+
+pub fn hand_over(tab: BrowserTab, labels: Str) {
+  lay_down(tab, labels)
+  tab.click("Hand it over")
 }
 
 pub fn figures(tab: BrowserTab) -> List<Text> { tab.texts(css(".mat .figure")) }
