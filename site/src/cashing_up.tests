@@ -47,6 +47,24 @@ test "each row of the ledger has its own customer and slip" {
   expect tab.is_visible("1 customer got the wrong change. That extra money isn’t ours.")
 }
 
+test "the Drawer heading sorts the sales up, then down, and then as they were served" {
+  tab = open_tab("/")
+  work_shift(tab, [0, 1000, 0, -100, 0, 200, 0, 0])
+  (customers, heading) = (css("tbody tr > :nth-child(1)"), css("thead button", text: "Drawer"))
+  as_served = tab.texts(customers)
+  for order in [
+    "−$10.00 −$2.00 $0.00 $0.00 $0.00 $0.00 $0.00 +$1.00",
+    "+$1.00 $0.00 $0.00 $0.00 $0.00 $0.00 −$2.00 −$10.00",
+    "$0.00 −$10.00 $0.00 +$1.00 $0.00 −$2.00 $0.00 $0.00",
+  ] {
+    tab.click(heading)
+    expect tab.texts(css(".mistake")).join(" ") == order
+    expect tab.texts(css(".net")) == ["Net of your mistakes −$11.00"]
+  }
+
+  expect tab.texts(customers) == as_served
+}
+
 test "mistakes that cancel out aren't passed off as a perfect shift" {
   tab = open_tab("/")
   work_shift(tab, [-100, 100, 0, 0, 0, 0, 0, 0])

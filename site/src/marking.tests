@@ -9,6 +9,10 @@ const right_change = "5c 20c 20c 20c $2 $5"
 const go_no_further = "Keep counting until you reach $30, and go no further."
 const missed_dollar = "The silver didn’t land on a dollar. From $22.35, it’s 65c to $23."
 
+// With or without a "from" before the right change, this place has a 20c, even once one has gone
+// back.
+const a_twenty = css(".mat li:nth-child(3) button")
+
 fn open_and_pick(figure: Str) -> BrowserTab {
   tab = open_tab("/")
   tab.click(figure)
@@ -38,6 +42,17 @@ test "rounding the silver away earns no tick for crossing a dollar" {
   if each(true, false) { tab.click("$18.00") }
   hand_over(tab, each("$2", "20c 20c 20c 20c 20c $1"))
   expect tab.texts(css(".standing")) == ["Shaky", "Not seen yet", "Not seen yet", "Not seen yet"]
+}
+
+test "a start that adds the extra coin on is a stumble on extra coins" {
+  tab = open_with(sale_of([1720], [2000], extra: [20]))
+  tab.click("$17.40")
+  hand_over(tab, "20c 20c 20c $2")
+  expect remarks(tab) == [
+    "40c too little",
+    "Looks like the extra 20c was added on. Take it off the total once, and count from $17.00.",
+  ]
+  expect marks(tab) == ["extra stumble"]
 }
 
 test "overlooking one of two extra coins is a stumble on extra coins" {
@@ -169,15 +184,49 @@ test "gold that goes down before the silver has reached a dollar is a wobble, on
   expect marks(tab) == ["rounding clean", "dollar wobble", "count clean"]
 }
 
+test "right change that steps over the dollar gets a tip and a wobble" {
+  tab = open_and_pick("$22.35")
+  hand_over(tab, "20c ".repeat(8) + "5c $1 $5")
+  expect tab.texts(css("#remarks b")) == ["Crossing a dollar: no harm done"]
+  expect remarks(tab) == [
+    "Spot on",
+    "That works, but it’s easier to stop on the dollar. From $22.35, it’s 65c to $23.",
+  ]
+  expect marks(tab) == ["rounding clean", "dollar wobble", "count clean"]
+}
+
+test "landing on a dollar goes by the pieces as they lie when she hands over" {
+  tab = open_and_pick("$22.35")
+  lay_down(tab, right_change)
+  tab.click(a_twenty)
+  tab.click("Hand it over")
+  expect remarks(tab) == ["20c too little", missed_dollar]
+  expect marks(tab) == ["rounding clean", "dollar stumble"]
+}
+
+test "a figure that she picked still counts in her head" {
+  tab = open_and_pick("$22.35")
+  tab.click("In my head")
+  hand_over(tab, "20c 20c 20c $2 $5")
+  expect remarks(tab) == ["5c too little", missed_dollar]
+  expect marks(tab) == ["rounding clean", "dollar stumble"]
+}
+
+test "starting again in her head clears a figure that she picked" {
+  tab = open_and_pick("$22.35")
+  for control in ["In my head", "Start again"] { tab.click(control) }
+  expect tab.is_disabled("Start again")
+  hand_over(tab, "20c 20c 20c $2 $5")
+  expect tab.is_visible("5c too little") and marks(tab) == ["rounding stumble"]
+  expect tab.has_text(css(".stumble p"), "Looks like you rounded to $22.40.")
+}
+
 // She has the right change down, and swaps two 20c for four 10c. The float has no 50c coins.
 fn swap_coins_and_try_the_empty_slot(tab: BrowserTab) {
   lay_down(tab, right_change)
-
-  // With or without a "from" before the pieces, this place has a 20c both times.
-  twenty = css(".mat li:nth-child(3) button")
-  tab.click(twenty)
+  tab.click(a_twenty)
   if each(true, false) { tab.click("Take 50c") } else { tab.press("4") }
-  tab.click(twenty)
+  tab.click(a_twenty)
   hand_over(tab, "10c 10c 10c 10c")
 }
 

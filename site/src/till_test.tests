@@ -1,9 +1,10 @@
 // Taking the till test.
 import test_tabs { BrowserTab, css }
-import ./rules/samples { after_shifts, serve_rightly }
+import ./rules/samples { after_shifts, sale_of, serve_rightly }
 import ./trainee {
   add_trainee, amounts, behind_the_back_of, cash_due, change_owed, choose, crew_rows, drill_key,
-  lay_down, marks, move_on, open_saved, open_with_progress, serve, way, work_shift,
+  hand_over, lay_down, marks, move_on, open_saved, open_with, open_with_progress, serve, way,
+  work_shift,
 }
 
 with test_tabs
@@ -131,6 +132,29 @@ test "a test's marks are added once, at the cash-up, and bring a second try in t
   tab.click("Start shift 4")
   expect change_owed(tab) >= 500
   expect tab.is_visible("You stumbled on keeping count, so here’s another go.")
+}
+
+test "a stumble in a failed test brings no second try if a later tick covers it" {
+  tab = open_with(sale_of([2237], [2000, 1000]), is_test: true)
+  hand_over(tab, "5c 20c 20c 20c $2 $5 $5")
+  move_on(tab)
+  work_shift(tab, [0; 7])
+  expect amounts(tab, "tbody tr > :nth-child(4)")[1..].any(owed => owed >= 500)
+  expect tab.is_visible("The drawer is $5.00 short")
+  expect tab.texts(css(".result")) == ["Not yet: 7 of 8 right."]
+  expect tab.texts(css("tbody tr > :nth-child(6)")) == ["Keeping count", "", "", "", "", "", "", ""]
+  tab.click("Start shift 2")
+  expect not tab.texts(css(".outlook"))[0].starts_with("You stumbled")
+  expect tab.texts(css(".earlier li")) == ["Till test: 7 of 8 right, $5.00 short"]
+}
+
+test "a test customer still offers extra coins, but the docket never gives the cash total" {
+  is_test = each(true, false)
+  tab = open_with(sale_of([2834], [2000, 1000], extra: [20, 10, 5]), is_test: is_test)
+  expect tab.texts(css(".bubble b")) == ["Hang on, I’ve got the 35c."]
+  hand_over(tab, "$2")
+  expect tab.texts(css("#verdict h2")) == [if is_test { "Handed over" } else { "Spot on" }]
+  expect tab.has_text(css(".docket"), "In cash") != is_test
 }
 
 test "a tab that has fallen behind can't restart a test, leave it or change the way of counting" {
