@@ -3,7 +3,7 @@ import json
 import test_tabs { BoundingBox, BrowserTab, css, open_tab }
 import ./rules/crew { Crew }
 import ./rules/money { Piece }
-import ./rules/samples { after_shifts, pieces, sale_of, serve_rightly }
+import ./rules/samples { after_shifts, pieces, sale_of, serve_customers }
 import ./rules/till { Till }
 import ./trainee {
   at_the_till, hand_over, lay_down, move_on, on_mat, open_at_till, open_needing_a_fifty, open_saved,
@@ -250,7 +250,7 @@ fn widest_name(number: Int) -> Text { "W".repeat(19) + "ABCDEFGHIJKL"[number - 1
 fn open_with_largest_crew() -> BrowserTab {
   var drill = after_shifts(4)
   drill.start_next_shift(1, is_test: true)
-  for seed in 0..7 { serve_rightly(edit drill, seed) }
+  serve_customers(edit drill, [0; 7], 0)
   var crew = Crew(drill)
   crew.rename(1, widest_name(1))
   for number in 2..=12 {

@@ -1,6 +1,6 @@
 // Taking the till test.
 import test_tabs { BrowserTab, css }
-import ./rules/samples { after_shifts, sale_of, serve_rightly }
+import ./rules/samples { after_shifts, sale_of, serve_customers }
 import ./trainee {
   add_trainee, amounts, behind_the_back_of, cash_due, change_owed, choose, crew_rows, drill_key,
   hand_over, lay_down, marks, move_on, open_saved, open_with, open_with_progress, serve, way,
@@ -172,7 +172,7 @@ test "a tab that has fallen behind can't restart a test, leave it or change the 
 test "two tabs that cash up a test at once add its marks once" {
   var drill = after_shifts(2)
   drill.start_next_shift(1, is_test: true)
-  for seed in 0..7 { serve_rightly(edit drill, seed) }
+  serve_customers(edit drill, [0; 7], 0)
   tab = open_with_progress(drill)
   expect serve(tab, too_much: 1000) == 1000
   behind_the_back_of(tab, move_on)

@@ -1,6 +1,7 @@
 import json
 import ./change { find_change }
 import ./proposals { is_hard }
+import ./samples { serve_customers, waiting_sale }
 import ./skills { Skill }
 
 // `choose` picks one of the figures on offer, and `count_out` lays down the change, give or take.
@@ -61,7 +62,7 @@ test "a careless trainee's last four shifts are kept, each with the net of its m
   for _ in 1..=6 {
     var net = 0
     for _ in 0..8 {
-      sale = copy drill.shift.till.sale else panic("no sale is open")
+      sale = waiting_sale(drill.shift.till)
       total = sale.lines.sum(line => line.price)
       owed = worth(sale.tendered + sale.extra) - total - [0, -1, -2, 2, 1][total % 5]
       for _ in 0..rng.below(3) { act(edit drill, :choose(Choice(rng.below(4)))) }
@@ -86,7 +87,7 @@ test "with a drop for every customer, each sale can be changed and the drawer ba
     expect drill.shift.till.safe.is_empty()
     for index in 0..8 {
       drill.drop_in_safe()
-      work_shift(edit drill, [:right], number * 8 + index)
+      serve_customers(edit drill, [0], number * 8 + index)
       expect survives_a_reload(drill)
     }
 
@@ -99,16 +100,6 @@ test "with a drop for every customer, each sale can be changed and the drawer ba
   expect drill.is_ready
 }
 
-fn work_shift(edit drill: Drill, miscounts: [Miscount], seed: Int) {
-  for index, miscount in miscounts {
-    act(edit drill, :count_out(miscount))
-    drill.hand_over()
-    drill.move_on(seed * 8 + index)
-  }
-}
-
-const faultless = List.filled(8, Miscount.right)
-
 // She has just cashed up the shift before `number`, and was told that all four are solid.
 fn solid_before(number: Int) -> Drill {
   var learner = Learner {}, rng = random.new(number)
@@ -117,18 +108,18 @@ fn solid_before(number: Int) -> Drill {
   }
 
   var drill = Drill { shift: Shift(number - 1, learner, edit rng), learner }
-  work_shift(edit drill, faultless, number)
+  serve_customers(edit drill, [0; 8], number)
   drill
 }
 
 test "only a practice shift that closes with praise leads to a test" {
   var beginner = Drill(), slipped = solid_before(3), tested = solid_before(3)
   slipped.start_next_shift(1)
-  work_shift(edit slipped, [Miscount.a_dollar_over] + faultless[1..], 1)
+  serve_customers(edit slipped, [100, 0, 0, 0, 0, 0, 0, 0], 1)
   expect tested.offers_test()
   tested.start_next_shift(1, is_test: true)
   midway = copy tested
-  work_shift(edit tested, faultless, 1)
+  serve_customers(edit tested, [0; 8], 1)
   expect slipped.learner.weakest() is none and tested.learner.weakest() is none
   for before in [beginner, slipped, midway, tested] {
     var drill = copy before
@@ -146,13 +137,13 @@ test "with every float, a test has two harder customers for each skill, in an or
     drill.start_next_shift(seed, is_test: true)
     for index in 0..8 {
       (skill, till) = (drill.shift.visit.plan.skill, copy drill.shift.till)
-      sale = till.sale else panic("no sale is open")
+      sale = waiting_sale(till)
       expect skill.is_tested_by(sale) and drill.shift.visit.plan.reason == :stretch
 
       // As in practice, a later drawer may have no shortage to cross a dollar with, or need a
       // fistful of coins for every awkward total.
       if index == 0 or skill is :extra | :count { expect is_hard(sale, skill, till.drawer) }
-      work_shift(edit drill, [:right], seed * 8 + index)
+      serve_customers(edit drill, [0], seed * 8 + index)
     }
 
     order = drill.shift.visits().map(it => it.plan.skill)
@@ -166,20 +157,16 @@ test "with every float, a test has two harder customers for each skill, in an or
 test "her latest finished test decides whether she's ready, however long ago it was" {
   var drill = solid_before(3)
   drill.start_next_shift(1, is_test: true)
-  work_shift(edit drill, faultless, 1)
+  serve_customers(edit drill, [0; 8], 1)
   for seed in 0..6 {
     expect drill.is_ready
     drill.start_next_shift(seed)
-    work_shift(
-      edit drill,
-      if seed < 3 { List.filled(8, Miscount.five_over) } else { faultless },
-      seed,
-    )
+    serve_customers(edit drill, if seed < 3 { [5; 8] } else { [0; 8] }, seed)
   }
 
   expect not drill.results.any(it => it.is_test) and drill.offers_test()
   drill.start_next_shift(1, is_test: true)
-  work_shift(edit drill, [Miscount.a_dollar_over] + faultless[2..], 1)
+  serve_customers(edit drill, [100, 0, 0, 0, 0, 0, 0], 1)
   act(edit drill, :count_out(:right))
   drill.hand_over()
   expect drill.is_ready and survives_a_reload(drill)

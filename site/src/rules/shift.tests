@@ -1,22 +1,37 @@
 import ./change { find_change }
 import ./money { fewest_pieces, worth }
 import ./sale { Sale }
-import ./samples { pieces, sale_of }
+import ./samples { amounts_of_change, right_change, pieces, sale_of, waiting_sale }
 
-fn open_sale(shift: Shift) -> Sale { shift.till.sale else panic("no sale is open") }
+fn give(edit shift: Shift, pile: [Piece], edit learner: Learner) {
+  for piece in pile { shift.make(:pick_up(piece)) }
+  shift.hand_over(edit learner)
+}
 
-// Works a shift, giving the amount that `intend` picks, or the right one if that can't be made.
-fn work(number: Int, edit learner: Learner, intend: fn(Sale) -> Int) -> Shift {
-  var rng = random.new(number)
-  var shift = Shift(number, learner, edit rng)
-  while shift.stage() != :cashed_up {
-    sale = open_sale(shift)
-    right = find_change(sale.change, shift.till.drawer) else panic("the sale can't be changed")
-    pile = find_change(intend(sale), shift.till.drawer) else right
-    for piece in pile { shift.make(:pick_up(piece)) }
-    shift.hand_over(edit learner)
+// Works a shift to its cash-up, giving each customer the pile that `choose` picks.
+fn finish(
+  edit shift: Shift,
+  edit learner: Learner,
+  edit rng: Rng,
+  choose: fn(Shift) -> List<Piece>,
+) {
+  for _ in 0..customers_a_shift {
+    give(edit shift, choose(shift), edit learner)
     shift.move_on(edit learner, edit rng)
   }
+
+  expect shift.stage() == :cashed_up
+}
+
+// A shift in which she gave the amount that `intend` picks, or the right one if that couldn't be
+// made.
+fn shift_giving(number: Int, edit learner: Learner, intend: fn(Sale) -> Int) -> Shift {
+  var rng = random.new(number)
+  var shift = Shift(number, learner, edit rng)
+  finish(edit shift, edit learner, edit rng, it => {
+    right = right_change(it.till)
+    find_change(intend(waiting_sale(it.till)), it.till.drawer) else right
+  })
 
   shift
 }
@@ -24,7 +39,7 @@ fn work(number: Int, edit learner: Learner, intend: fn(Sale) -> Int) -> Shift {
 test "a careful trainee balances, and often has to work round a shortage" {
   var learner = Learner {}, worked_round = 0, as_planned = 0
   for number in 1..=20 {
-    shift = work(number, edit learner, sale => sale.change)
+    shift = shift_giving(number, edit learner, sale => sale.change)
     expect shift.till.discrepancy() == 0
     expect Set.of(shift.visits().map(visit => visit.customer)).size == 8
     for index, served in shift.till.served {
@@ -39,7 +54,7 @@ test "a careful trainee balances, and often has to work round a shortage" {
 
 test "someone who ignores extra coins is sent customers who offer them" {
   var learner = Learner {}
-  shift = work(1, edit learner, sale => sale.change - worth(sale.extra))
+  shift = shift_giving(1, edit learner, sale => sale.change - worth(sale.extra))
   expect shift.till.served.count(it => it.sale.has_extra()) >= 5
   expect learner.recent(:extra)[..2] == [:stumble, :stumble]
 }
@@ -47,7 +62,7 @@ test "someone who ignores extra coins is sent customers who offer them" {
 test "someone who keeps slipping at the dollar gets dollars to cross until the silver runs out" {
   var learner = Learner {}
   learner.record(:dollar, :stumble)
-  shift = work(each(1..=5), edit learner, sale => sale.change + 100)
+  shift = shift_giving(each(1..=5), edit learner, sale => sale.change + 100)
   var silver = float_for(shift.number).pieces().count(it => it.is_silver()), skill = Skill.dollar
   for index, served in shift.till.served {
     expect shift.visits()[index].plan == Plan { skill, reason: :second_try }
@@ -65,14 +80,10 @@ test "someone who keeps slipping at the dollar gets dollars to cross until the s
 test "a shift goes on after the whole drawer has been given away" {
   var rng = random.new(3), learner = Learner {}
   var shift = Shift(1, learner, edit rng)
-  for _ in 0..customers_a_shift {
-    expect find_change(open_sale(shift).change, shift.till.drawer) is not none
-    for piece in copy shift.till.drawer { shift.make(:pick_up(piece)) }
-    shift.hand_over(edit learner)
-    shift.move_on(edit learner, edit rng)
-  }
-
-  expect shift.stage() == :cashed_up
+  finish(edit shift, edit learner, edit rng, it => {
+    expect find_change(waiting_sale(it.till).change, it.till.drawer) is not none
+    it.till.drawer
+  })
 }
 
 test "handing over or moving on twice counts once" (moves: List<Move>) {
@@ -116,20 +127,17 @@ test "stepping over the dollar isn't a wobble if the drop left no way to stop on
   var shift = Shift { number: 1, till, visit: Visit { customer: :dazza, plan } }
   drops = each(true, false)
   if drops { shift.drop_in_safe() }
-  for piece in stepping { shift.make(:pick_up(piece)) }
-  shift.hand_over(edit learner)
+  give(edit shift, stepping, edit learner)
   expect learner.recent(:dollar) == [if drops { :clean } else { :wobble }]
 }
 
 test "a second thought isn't held against her with the next customer" {
   var rng = random.new(3), learner = Learner {}
   var shift = Shift(1, learner, edit rng), wobbles = List<Int>()
-  shift.make(:call(open_sale(shift).due + 5))
+  shift.make(:call(waiting_sale(shift.till).due + 5))
   shift.make(:start_again)
   for _ in 0..2 {
-    pile = find_change(open_sale(shift).change, shift.till.drawer) else panic("there's no change")
-    for piece in pile { shift.make(:pick_up(piece)) }
-    shift.hand_over(edit learner)
+    give(edit shift, right_change(shift.till), edit learner)
     wobbles.push(shift.visit.reading.wobbles.size)
 
     // The old call could only be misread against another total that needs rounding.
@@ -143,13 +151,6 @@ test "a second thought isn't held against her with the next customer" {
 // A few pieces are all that's left after she has given the drawer away.
 type BareDrawer = List<Piece> where it.size <= 10
 
-// Nobody adds a note when the others are enough, so change is always under $100.
-fn amounts_of_change(drawer: [Piece]) -> List<Int> {
-  var amounts: List<Int> = [0]
-  for piece in drawer { amounts += amounts.map(cents => cents + piece.cents) }
-  amounts.filter(cents => cents < 10000)
-}
-
 fn could_try(skill: Skill, drawer: [Piece]) -> Bool {
   amounts_of_change(drawer).any(cents => match skill {
     :rounding => true
@@ -162,7 +163,7 @@ fn could_try(skill: Skill, drawer: [Piece]) -> Bool {
 fn next_customer(drawer: [Piece], learner: Learner, seed: Int) -> (Plan, Sale) {
   var till = Till(drawer), rng = random.new(seed)
   visit = welcome(edit till, [], learner, edit rng)
-  (visit.plan, till.sale else panic("no sale is open"))
+  (visit.plan, waiting_sale(till))
 }
 
 test "she gets a second try whenever the drawer allows one that's due" (
@@ -196,18 +197,17 @@ test "a stumble that can't be tried is still due in the next shift" {
     pile = if shift.customer_number() == 1 {
       pieces([20, 5, 10]).flat_map(coin => List.filled(9, coin))
     } else {
-      find_change(open_sale(shift).change, shift.till.drawer) else panic("there's no change")
+      right_change(shift.till)
     }
 
-    for piece in pile { shift.make(:pick_up(piece)) }
-    shift.hand_over(edit learner)
+    give(edit shift, pile, edit learner)
     shift.move_on(edit learner, edit rng)
     expect learner.recent(:dollar) == [:stumble] and not shift.till.drawer.any(it => it.is_silver())
   }
 
   next = Shift(2, learner, edit rng)
   expect next.visit.plan == Plan { skill: :dollar, reason: :second_try }
-  expect open_sale(next).crosses_dollar()
+  expect waiting_sale(next.till).crosses_dollar()
 }
 
 test "a customer for keeping count is owed $5, and a harder one $20, where the drawer allows" (
@@ -229,6 +229,12 @@ test "a customer for keeping count is owed $5, and a harder one $20, where the d
   if plan.reason == :stretch { expect (sale.change >= 2000) == (most >= 2000) }
 }
 
+// If the count `ends_right`, these moves mend whatever she did before them.
+fn mending(till: Till, ends_right: Bool) -> List<Move> {
+  right = right_change(till)
+  if ends_right { [Move.start_again] + right.map(it => Move.pick_up(it)) } else { [] }
+}
+
 type FewMoves = List<Move> where it.size <= 4
 type Attempts = List<(FewMoves, Bool)> where it.size <= 8
 
@@ -240,16 +246,10 @@ test "a test's marks are those that its sales would have earned in her head, in 
   var shift = Shift(3, learner, edit rng, is_test: true)
   for index in 0..8 {
     (moves, ends_right) = attempts.get(index) else ([], true)
-    right = find_change(open_sale(shift).change, shift.till.drawer) else panic("there's no change")
-    mending: List<Move> = if ends_right {
-      [Move.start_again] + right.map(it => Move.pick_up(it))
-    } else {
-      []
-    }
 
     // The twin is the same sale in practice, where she calls no figures.
     var twin = Shift { ..shift, test_order: [] }
-    for move in moves + mending {
+    for move in moves + mending(shift.till, ends_right) {
       shift.make(move)
       if move is not :call(_) { twin.make(move) }
     }
@@ -268,19 +268,14 @@ test "a test's marks are those that its sales would have earned in her head, in 
 test "a test goes on with ordinary customers after the whole drawer has been given away" {
   var rng = random.new(each(1..=3)), learner = Learner {}
   var shift = Shift(3, learner, edit rng, is_test: true)
-  for _ in 0..customers_a_shift {
-    (skill, sale) = (shift.visit.plan.skill, open_sale(shift))
-    expect find_change(sale.change, shift.till.drawer) is not none
-    if shift.customer_number() > 1 {
-      expect skill.is_tested_by(sale) == could_try(skill, shift.till.drawer)
-    }
+  finish(edit shift, edit learner, edit rng, it => {
+    (skill, sale, drawer) = (it.visit.plan.skill, waiting_sale(it.till), it.till.drawer)
+    expect find_change(sale.change, drawer) is not none
+    if it.customer_number() > 1 { expect skill.is_tested_by(sale) == could_try(skill, drawer) }
+    drawer
+  })
 
-    for piece in copy shift.till.drawer { shift.make(:pick_up(piece)) }
-    shift.hand_over(edit learner)
-    shift.move_on(edit learner, edit rng)
-  }
-
-  expect shift.stage() == :cashed_up and shift.till.discrepancy() == shift.till.net_mistakes()
+  expect shift.till.discrepancy() == shift.till.net_mistakes()
 }
 
 type ManyMoves = List<Move> where it.size <= 12
@@ -293,15 +288,9 @@ test "drops at every step of a count leave her with the same marks" (
   var rng = random.new(seed), learner = Learner {}, without_drops = Learner {}
   var shift = Shift(1, learner, edit rng)
   var twin = copy shift
-  right = find_change(open_sale(shift).change, shift.till.drawer) else panic("there's no change")
-  mending: List<Move> = if ends_right {
-    [Move.start_again] + right.map(it => Move.pick_up(it))
-  } else {
-    []
-  }
 
   // Only the twin would still have a $50 note to pick up.
-  for move in moves.filter(it => it != :pick_up(:fifty_dollars)) + mending {
+  for move in moves.filter(it => it != :pick_up(:fifty_dollars)) + mending(shift.till, ends_right) {
     shift.drop_in_safe()
     shift.make(move)
     twin.make(move)

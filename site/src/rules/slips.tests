@@ -12,17 +12,17 @@ fn plain() -> Sale { sale_of([1785], [2000]) }
 fn odd_cents() -> Sale { sale_of([1783], [2000]) }
 fn with_extra() -> Sale { sale_of([1720], [2000], extra: [20]) }
 
-fn serve(sale: Sale, given: [Int]) -> Served {
+fn served_with(sale: Sale, given: [Int]) -> Served {
   Served { sale, given: pieces(given), example: fewest_pieces(sale.change).reversed() }
 }
 
 fn stumbles(sale: Sale, given: [Int], calls: Calls = Calls {}) -> List<Slip> {
-  read_count(serve(sale, given), calls, []).stumbles
+  read_count(served_with(sale, given), calls, []).stumbles
 }
 
 // She lays down `first_try`, goes back on it, and then gives the right change.
 fn wobbles(sale: Sale, first_try: [Int], calls: Calls = Calls {}) -> List<Slip> {
-  served = serve(sale, in_cents(sale.change))
+  served = served_with(sale, in_cents(sale.change))
   read_count(served, Calls {}, [Count { calls, pile: pieces(first_try) }]).wobbles
 }
 
@@ -66,9 +66,9 @@ test "a slip that she takes back is a wobble" {
 
 test "a slip that she repeats gets one remark" {
   tries = List.filled(2, Count { calls: Calls {}, pile: pieces([20]) })
-  expect read_count(serve(plain(), [5, 10, 200]), Calls {}, tries)
+  expect read_count(served_with(plain(), [5, 10, 200]), Calls {}, tries)
     == Reading { wobbles: [:missed_dollar] }
-  expect read_count(serve(plain(), [20, 200]), Calls {}, tries)
+  expect read_count(served_with(plain(), [20, 200]), Calls {}, tries)
     == Reading { stumbles: [:missed_dollar] }
 }
 
@@ -79,13 +79,13 @@ test "a change of mind isn't a wobble" {
 }
 
 test "stepping over the dollar is a wobble only if the drawer let her stop on it" {
-  served = serve(plain(), [50, 20, 20, 20, 5, 100])
+  served = served_with(plain(), [50, 20, 20, 20, 5, 100])
   expect read_count(served, Calls {}, []).wobbles == [:stepped_over_dollar]
   expect read_count(Served { ..served, example: served.given }, Calls {}, []) == Reading {}
-  expect read_count(serve(plain(), [5, 10, 50, 50, 100]), Calls {}, []) == Reading {}
+  expect read_count(served_with(plain(), [5, 10, 50, 50, 100]), Calls {}, []) == Reading {}
 }
 
-fn serve_from(drawer: [Piece], sale: Sale, given: [Piece]) -> Served {
+fn served_from(drawer: [Piece], sale: Sale, given: [Piece]) -> Served {
   var till = Till(drawer)
   till.open_sale([sale], [])
   for piece in given { till.pick_up(piece) }
@@ -94,12 +94,12 @@ fn serve_from(drawer: [Piece], sale: Sale, given: [Piece]) -> Served {
 
 test "stepping over the dollar is noticed when the $1 coins have run out" {
   drawer = pieces([50, 50, 20, 20, 20, 10, 5])
-  served = serve_from(drawer, sale_of([1885], [2000]), pieces([20, 20, 20, 50, 5]))
+  served = served_from(drawer, sale_of([1885], [2000]), pieces([20, 20, 20, 50, 5]))
   expect read_count(served, Calls {}, []).wobbles == [:stepped_over_dollar]
 }
 
 test "the example stops on the dollar when the $1 coins have run out" {
-  served = serve_from(pieces([50, 20, 20, 20, 20, 10, 10]), sale_of([870], [1000]), [])
+  served = served_from(pieces([50, 20, 20, 20, 20, 10, 10]), sale_of([870], [1000]), [])
   expect running_count(870, served.example) == [880, 900, 910, 930, 950, 1000]
 }
 
@@ -125,7 +125,7 @@ test "the example stops on the dollar, and she's asked to, just when the drawer 
   legs = two_legs(drawer)
   for change in 5..400 by 5 {
     given = find_change(change, drawer) else continue
-    served = serve_from(drawer, sale_of([1000 - change], [1000]), given)
+    served = served_from(drawer, sale_of([1000 - change], [1000]), given)
     gap = change % 100
     can_stop = gap > 0 and legs.has((gap, change - gap))
     expect running_count(0, served.example).has(gap) == can_stop
@@ -134,53 +134,55 @@ test "the example stops on the dollar, and she's asked to, just when the drawer 
   }
 }
 
-fn marks(sale: Sale, given: [Int], calls: Calls = Calls {}) -> List<Mark?> {
-  served = serve(sale, given)
+fn marks_earned(sale: Sale, given: [Int], calls: Calls = Calls {}) -> List<Mark?> {
+  served = served_with(sale, given)
   Skill.all.map(skill => read_count(served, calls, []).mark(skill, served, calls))
 }
 
 test "a skill is marked only when the count showed something about it" {
-  expect marks(odd_cents(), [5, 10, 200]) == [:clean, :clean, none, none]
-  expect marks(odd_cents(), [20, 200]) == [:stumble, none, none, none]
-  expect marks(odd_cents(), [5, 10, 200], calls: Calls { total: 1780 })
+  expect marks_earned(odd_cents(), [5, 10, 200]) == [:clean, :clean, none, none]
+  expect marks_earned(odd_cents(), [20, 200]) == [:stumble, none, none, none]
+  expect marks_earned(odd_cents(), [5, 10, 200], calls: Calls { total: 1780 })
     == [:wobble, :clean, none, none]
-  expect marks(odd_cents(), [50]) == [none, :stumble, none, none]
-  expect marks(odd_cents(), [50], calls: Calls { total: 1785 }) == [:clean, :stumble, none, none]
-  expect marks(with_extra(), []) == [none, none, none, :stumble]
-  expect marks(with_extra(), [], calls: Calls { start: 1700 }) == [none, none, :clean, :stumble]
+  expect marks_earned(odd_cents(), [50]) == [none, :stumble, none, none]
+  expect marks_earned(odd_cents(), [50], calls: Calls { total: 1785 })
+    == [:clean, :stumble, none, none]
+  expect marks_earned(with_extra(), []) == [none, none, none, :stumble]
+  expect marks_earned(with_extra(), [], calls: Calls { start: 1700 })
+    == [none, none, :clean, :stumble]
 }
 
 test "a skill gets no tick when it's as likely as another to have been the slip" {
   // Rounding up to $17.10 gives $2.95, and so does leaving out the 5c.
   sale = sale_of([1706], [2000], extra: [5])
   given = [5, 20, 20, 50, 200]
-  expect marks(sale, given) == [none, none, :stumble, none]
-  expect marks(sale, given, calls: Calls { total: 1705 }) == [:clean, none, :stumble, none]
+  expect marks_earned(sale, given) == [none, none, :stumble, none]
+  expect marks_earned(sale, given, calls: Calls { total: 1705 }) == [:clean, none, :stumble, none]
 }
 
 test "wrong change earns a tick only for a figure that she picked" {
   // The change is $3, and each of these counts falls 5c short.
   sale = sale_of([1721], [2000], extra: [20])
   given = [5, 20, 20, 50, 200]
-  expect marks(sale, given) == [:stumble, none, none, none]
-  expect marks(sale, given, calls: Calls { total: 1725 }) == [:stumble, none, none, none]
-  expect marks(sale, given, calls: Calls { total: 1725, start: 1705 })
+  expect marks_earned(sale, given) == [:stumble, none, none, none]
+  expect marks_earned(sale, given, calls: Calls { total: 1725 }) == [:stumble, none, none, none]
+  expect marks_earned(sale, given, calls: Calls { total: 1725, start: 1705 })
     == [:stumble, none, :clean, none]
-  expect marks(sale, given, calls: Calls { total: 1720, start: 1700 })
+  expect marks_earned(sale, given, calls: Calls { total: 1720, start: 1700 })
     == [:clean, none, :clean, :stumble]
 
   // Her silver suggests that she rounded well, but that's a guess.
-  expect marks(odd_cents(), [5, 10, 100]) == [none, :stumble, none, none]
+  expect marks_earned(odd_cents(), [5, 10, 100]) == [none, :stumble, none, none]
 }
 
 test "keeping count has no wobbles" {
-  served = serve(sale_of([1500], [2000]), [500])
+  served = served_with(sale_of([1500], [2000]), [500])
   reading = read_count(served, Calls {}, [Count { calls: Calls {}, pile: pieces([1000]) }])
   expect reading == Reading {} and reading.mark(:count, served, Calls {}) == :clean
 }
 
 test "wrong change always gets an explanation" (given: List<Piece>) {
-  served = serve(each(plain(), odd_cents(), with_extra()), given.map(piece => piece.cents))
+  served = served_with(each(plain(), odd_cents(), with_extra()), given.map(piece => piece.cents))
   expect read_count(served, Calls {}, []).stumbles.is_empty() == served.is_right()
 }
 
@@ -224,9 +226,9 @@ test "a skill is ticked for right change, and never when she slipped on it" (
 ) {
   for sale in some_sales(customer, plan, seed) {
     earned: List<Mark?> = Skill.all.map(it => if it.is_tested_by(sale) { :clean } else { none })
-    expect marks(sale, in_cents(sale.change)) == earned
+    expect marks_earned(sale, in_cents(sale.change)) == earned
     for (skill, given) in single_slips(sale) {
-      expect marks(sale, in_cents(given))[Int(skill)] != :clean
+      expect marks_earned(sale, in_cents(given))[Int(skill)] != :clean
     }
   }
 }

@@ -1,5 +1,5 @@
 import json
-import ./samples { lines, pieces, sale_of }
+import ./samples { amounts_of_change, lines, pieces, sale_of }
 
 fn till_with(float: [Int], wanted: [Sale]) -> Till {
   var till = Till(pieces(float))
@@ -87,27 +87,20 @@ test "a note goes if the mat and the drawer can do without it, and leaves the ex
 
 type Handful = List<Piece> where it.size <= 7
 
-// Every amount that some of the pieces add up to.
-fn sums(pile: [Piece]) -> List<Int> {
-  var amounts: List<Int> = [0]
-  for piece in pile { amounts += amounts.map(cents => cents + piece.cents) }
-  amounts
-}
-
 test "a drop keeps back one $50 note just if all the ways to make the change need it" (
   others: Handful,
   laid_down: Handful,
   choice: u16,
 ) {
   float = others + pieces([5000, 10000, 5000])
-  amounts = sums(float).filter(cents => cents < 10000)
+  amounts = amounts_of_change(float)
   change = amounts[choice % amounts.size]
   var till = Till(float)
   till.open_sale([sale_of([10000 - change], [10000])], [])
   for piece in laid_down { till.pick_up(piece) }
   before = copy till
   small = before.drawer.filter(it => it.cents < 5000)
-  kept = pieces(if sums(small + before.mat).has(change) { [] } else { [5000] })
+  kept = pieces(if amounts_of_change(small + before.mat).has(change) { [] } else { [5000] })
   till.drop_in_safe()
   expect till.drawer.sorted_by(it => it.cents) == small.sorted_by(it => it.cents) + kept
   expect worth(till.safe) == worth(before.drawer) - worth(till.drawer) and till.mat == before.mat
