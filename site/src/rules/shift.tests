@@ -1,7 +1,7 @@
 import ./change { find_change }
 import ./money { fewest_pieces, worth }
 import ./sale { Sale }
-import ./samples { amounts_of_change, right_change, pieces, sale_of, waiting_sale }
+import ./samples { amounts_of_change, pieces, right_change, sale_of, waiting_sale }
 
 fn give(edit shift: Shift, pile: [Piece], edit learner: Learner) {
   for piece in pile { shift.make(:pick_up(piece)) }

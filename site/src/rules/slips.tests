@@ -55,6 +55,14 @@ test "one count can have two slips" {
   expect stumbles(odd_cents(), [20, 100, 200]) == [:misrounded(1780), :dollar_out]
 }
 
+test "rounding is blamed before one of several extra coins, when either gives the same change" {
+  // Rounding up to $28.40 gives $1.95, and so does leaving out the 5c.
+  sale = sale_of([2836], [2000, 1000], extra: [20, 10, 5])
+  given = [5, 20, 20, 50, 100]
+  expect stumbles(sale, given) == [:misrounded(2840)]
+  expect stumbles(sale, given, calls: Calls { total: 2835 }) == [:extra_ignored]
+}
+
 test "a slip that she takes back is a wobble" {
   expect wobbles(plain(), [20]) == [:missed_dollar]
   expect wobbles(plain(), [10, 200]) == [:missed_dollar]
