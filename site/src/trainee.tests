@@ -10,9 +10,9 @@ import ./rules/learner { Plan, Reason }
 import ./rules/money { Piece }
 import ./rules/sale { Sale }
 import ./rules/samples { pieces, sale_of }
-import ./rules/shift { Visit }
 import ./rules/skills { Mark, Skill }
 import ./rules/till { Till }
+import ./rules/visits { Visit }
 
 pub const drill_key = "counting-back.drill"
 

@@ -3,6 +3,7 @@ import ./change { find_change }
 import ./drill { Drill }
 import ./money { Piece, worth }
 import ./sale { Line, Price, Sale }
+import ./skills { Skill }
 import ./till { Till }
 
 pub fn pieces(amounts: [Int]) -> List<Piece> {
@@ -23,6 +24,16 @@ pub fn amounts_of_change(drawer: [Piece]) -> List<Int> {
   var amounts: List<Int> = [0]
   for piece in drawer { amounts += amounts.map(cents => cents + piece.cents) }
   amounts.filter(cents => cents < 10000)
+}
+
+// Whether the drawer could change some sale that calls for the skill.
+pub fn could_try(skill: Skill, drawer: [Piece]) -> Bool {
+  amounts_of_change(drawer).any(cents => match skill {
+    :rounding => true
+    :dollar => cents % 100 != 0
+    :extra => cents > 0 and cents % 50 == 0
+    :count => cents >= 500
+  })
 }
 
 pub fn waiting_sale(till: Till) -> Sale { till.sale else panic("no sale is open") }

@@ -1,32 +1,19 @@
 // A shift: a queue of customers at one till, and what the trainee did with each.
 import json { Json }
 import random { Rng }
-import ./change { can_make }
 import ./count { Calls, Count, after_calling }
-import ./customers { Customer }
 import ./floats { float_for }
 import ./learner { Learner, Plan }
 import ./money { Piece, worth }
-import ./proposals { propose_sales }
 import ./sale { Sale }
 import ./skills { Skill }
 import ./slips { Reading, read_count }
-import ./standby { allows }
 import ./till { Served, Till, dropped, handed_over, only_moved_pieces }
+import ./visits { Visit, calls_for, chosen_for, welcome }
 
 pub const customers_a_shift = 8
 
 pub type Stage = counting | reviewing | cashed_up
-
-// `reading` is empty until the change has been handed over.
-pub data Visit {
-  customer: Customer,
-  plan: Plan,
-  calls: Calls = Calls {},
-  reading: Reading = Reading {},
-}
-
-pub Visit is Json
 
 // `test_order` has the skill that each customer of a till test comes for. In practice it's empty.
 pub type Shift {
@@ -82,57 +69,8 @@ pub fn Shift.new(number: Int, learner: Learner, edit rng: Rng, is_test: Bool = f
   }
 
   var till = Till(float_for(number).pieces())
-  visit = welcome(edit till, [], learner, edit rng, tested: test_order.first())
+  visit = welcome(edit till, [], learner, edit rng, test_skill: test_order.first())
   Shift { number, till, visit, test_order }
-}
-
-// Brings in someone who hasn't been in yet, with a sale that's chosen for the learner, or for the
-// skill that's being `tested`.
-fn welcome(
-  edit till: Till,
-  earlier: [Visit],
-  learner: Learner,
-  edit rng: Rng,
-  tested: Skill? = none,
-) -> Visit {
-  claim match tested {
-    some(skill) => result.plan == Plan { skill, reason: :stretch } and calls_for(skill, till)
-    none => chosen_for(learner, result.plan, till)
-  }
-
-  // The sale calls for the planned skill, if the drawer can change any proposal that does.
-  claim any propose_sales(_, planned, _, _) returned wanted {
-    planned == result.plan
-      and if any it in wanted {
-        planned.skill.is_needed_for(it) and can_make(it.change, till.drawer)
-      } {
-        till.sale is some(sale) and planned.skill.is_needed_for(sale)
-      }
-  }
-
-  strangers = Customer.all.filter(it => earlier.all(visit => visit.customer != it))
-  customer = rng.choice(strangers) else panic("there are more customers than a shift has")
-  plan = match tested {
-    some(skill) => Plan { skill, reason: :stretch }
-    none => learner.plan(till.drawer, edit rng)
-  }
-
-  wanted = propose_sales(customer, plan, till.drawer, edit rng)
-  till.open_sale(wanted, customer.fill_basket(edit rng))
-  Visit { customer, plan }
-}
-
-// She never gets an ordinary customer while the drawer allows a second try that's due.
-pub spec fn chosen_for(learner: Learner, plan: Plan, till: Till) -> Bool {
-  sale = till.sale else return false
-  learner.is_followed_by(plan)
-    and if learner.can_try_again_from(till.drawer) { plan.skill.is_needed_for(sale) }
-}
-
-// The open sale calls for the skill, if the drawer allows it.
-spec fn calls_for(skill: Skill, till: Till) -> Bool {
-  sale = till.sale else return false
-  if allows(till.drawer, skill) { skill.is_needed_for(sale) }
 }
 
 pub spec fn well_chosen(shift: Shift, learner: Learner) -> Bool {
@@ -346,8 +284,8 @@ pub fn Shift.move_on(edit self, edit learner: Learner, edit rng: Rng) {
     }
   } else {
     @earlier_visits.push(@visit)
-    tested = @test_order.get(@earlier_visits.size)
-    @visit = welcome(edit @till, @earlier_visits, learner, edit rng, tested: tested)
+    test_skill = @test_order.get(@earlier_visits.size)
+    @visit = welcome(edit @till, @earlier_visits, learner, edit rng, test_skill: test_skill)
   }
 }
 

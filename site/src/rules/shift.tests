@@ -1,7 +1,7 @@
 import ./change { find_change }
 import ./money { fewest_pieces, worth }
 import ./sale { Sale }
-import ./samples { amounts_of_change, pieces, right_change, sale_of, waiting_sale }
+import ./samples { could_try, pieces, right_change, sale_of, waiting_sale }
 
 fn give(edit shift: Shift, pile: [Piece], edit learner: Learner) {
   for piece in pile { shift.make(:pick_up(piece)) }
@@ -148,46 +148,6 @@ test "a second thought isn't held against her with the next customer" {
   expect wobbles == [1, 0]
 }
 
-// A few pieces are all that's left after she has given the drawer away.
-type BareDrawer = List<Piece> where it.size <= 10
-
-fn could_try(skill: Skill, drawer: [Piece]) -> Bool {
-  amounts_of_change(drawer).any(cents => match skill {
-    :rounding => true
-    :dollar => cents % 100 != 0
-    :extra => cents > 0 and cents % 50 == 0
-    :count => cents >= 500
-  })
-}
-
-fn next_customer(drawer: [Piece], learner: Learner, seed: Int) -> (Plan, Sale) {
-  var till = Till(drawer), rng = random.new(seed)
-  visit = welcome(edit till, [], learner, edit rng)
-  (visit.plan, waiting_sale(till))
-}
-
-test "she gets a second try whenever the drawer allows one that's due" (
-  drawer: BareDrawer,
-  due: List<Skill>,
-  seed: u16,
-) {
-  var learner = Learner {}
-  for skill in due { learner.record(skill, :stumble) }
-  (plan, sale) = next_customer(drawer, learner, seed)
-  is_second_try =
-    plan.reason == :second_try and due.has(plan.skill) and plan.skill.is_tested_by(sale)
-  expect is_second_try == due.any(skill => could_try(skill, drawer))
-}
-
-test "a drawer with only a $50 note still gives a second try at keeping count" {
-  var learner = Learner {}
-  for skill in [Skill.dollar, :count] { learner.record(skill, :stumble) }
-  (plan, sale) = next_customer([:fifty_dollars], learner, each(0..5))
-  expect plan == Plan { skill: :count, reason: :second_try }
-  expect sale.lines.map(it => (it.label, Int(it.price))) == [("Unleaded 21.10 L", 5000)]
-  expect sale.tendered == [:hundred_dollars]
-}
-
 test "a stumble that can't be tried is still due in the next shift" {
   var rng = random.new(3), learner = Learner {}
   var shift = Shift(1, learner, edit rng)
@@ -208,25 +168,6 @@ test "a stumble that can't be tried is still due in the next shift" {
   next = Shift(2, learner, edit rng)
   expect next.visit.plan == Plan { skill: :dollar, reason: :second_try }
   expect waiting_sale(next.till).crosses_dollar()
-}
-
-test "a customer for keeping count is owed $5, and a harder one $20, where the drawer allows" (
-  drawer: BareDrawer,
-  seed: u16,
-) {
-  // She's as good as can be at the other skills, so this one comes up most.
-  var learner = Learner {}
-  ticks = each(0, 1, 2)
-  for skill in Skill.all {
-    for _ in 0..if skill == :count { ticks } else { 8 } { learner.record(skill, :clean) }
-  }
-
-  (plan, sale) = next_customer(drawer, learner, seed)
-  if plan.skill != :count { return }
-  most = amounts_of_change(drawer).max() else panic("no change is an amount too")
-  expect (plan.reason == :stretch) == (ticks == 2)
-  expect (sale.change >= 500) == (most >= 500)
-  if plan.reason == :stretch { expect (sale.change >= 2000) == (most >= 2000) }
 }
 
 // If the count `ends_right`, these moves mend whatever she did before them.

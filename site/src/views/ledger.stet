@@ -3,8 +3,9 @@ import fields
 import extra/data_table
 import ../rules/advice { topic }
 import ../rules/money { dollars, signed_dollars, worth }
-import ../rules/shift { Shift, Visit }
+import ../rules/shift { Shift }
 import ../rules/till { Served }
+import ../rules/visits { Visit }
 
 data Entry { customer: Text, due: Int, paid: Int, owed: Int, given: Int, slips: Text, mistake: Int }
 Entry is fields.Fields
