@@ -3,7 +3,7 @@ import json
 import storage
 import ./rules/crew { Crew }
 import ./rules/drill { Drill }
-import ./rules/shift { Move }
+import ./rules/moves { Move }
 import ./sounds
 
 const drill_key = "counting-back.drill"

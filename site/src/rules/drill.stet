@@ -6,9 +6,8 @@ import ./change { is_within }
 import ./floats { float_for }
 import ./learner { Learner }
 import ./money { Piece, how_many, worth }
-import ./shift {
-  Move, Shift, customers_a_shift, finished_test, marked_fairly, moved_on, well_chosen,
-}
+import ./moves { Move }
+import ./shift { Shift, customers_a_shift, finished_test, marked_fairly, moved_on, well_chosen }
 import ./till { dropped, handed_over, only_moved_pieces }
 
 // Everyone meets the same first customer, so nothing needs saving until she has done something.

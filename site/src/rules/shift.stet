@@ -4,10 +4,11 @@ import random { Rng }
 import ./count { Calls, Count, after_calling }
 import ./floats { float_for }
 import ./learner { Learner, Plan }
-import ./money { Piece, worth }
-import ./sale { Sale }
+import ./marks { blamed_fairly, picked_rightly, record_marks, recorded_stumbles }
+import ./money { worth }
+import ./moves { Move, mat_after }
 import ./skills { Skill }
-import ./slips { Reading, read_count }
+import ./slips { read_count }
 import ./till { Served, Till, dropped, handed_over, only_moved_pieces }
 import ./visits { Visit, calls_for, chosen_for, welcome }
 
@@ -16,6 +17,8 @@ pub const customers_a_shift = 8
 pub type Stage = counting | reviewing | cashed_up
 
 // `test_order` has the skill that each customer of a till test comes for. In practice it's empty.
+// `abandoned` and `is_backing_up` hold her second thoughts in the open sale, as moves.stet notes
+// them.
 pub type Shift {
   pub readonly number: Int,
   pub readonly till: Till,
@@ -73,14 +76,6 @@ pub fn Shift.new(number: Int, learner: Learner, edit rng: Rng, is_test: Bool = f
   Shift { number, till, visit, test_order }
 }
 
-pub spec fn well_chosen(shift: Shift, learner: Learner) -> Bool {
-  if shift.is_test() {
-    calls_for(shift.visit.plan.skill, shift.till)
-  } else {
-    chosen_for(learner, shift.visit.plan, shift.till)
-  }
-}
-
 pub fn Shift.is_test(self) -> Bool { not @test_order.is_empty() }
 
 // Until a test is cashed up, she gets no help and isn't told how it's going.
@@ -116,9 +111,6 @@ pub fn Shift.is_on_same_sale_as(self, other: Shift) -> Bool {
     and @till.latest_sale() == other.till.latest_sale()
 }
 
-// What she can do while a customer waits for change.
-pub type Move = call(cents: Int) | pick_up(Piece) | put_back(position: Int) | start_again
-
 // This and the methods below do nothing at the wrong stage, so a repeated click is harmless.
 pub fn Shift.make(edit self, move: Move) {
   // The mat changes just as she asked, and no piece is made or lost.
@@ -144,36 +136,15 @@ pub fn Shift.make(edit self, move: Move) {
     identical(self, old self)
   }
 
-  sale = @till.sale else return
+  if @is_test() and move is :call(_) { return }
   before = @count()
-  match move {
-    :call(cents) => if not @is_test() { @visit.calls.answer(sale, cents) }
-    :pick_up(piece) => @till.pick_up(piece)
-    :put_back(position) => if 0 <= position < @till.mat.size { @till.put_back(position) }
-    :start_again => {
-      @till.put_all_back()
-      @visit.calls = Calls {}
-    }
+  move.play(edit @till, edit @visit.calls)
+  if @count() != before {
+    move.note_second_thought(before, edit @abandoned, edit @is_backing_up)
   }
-
-  if @count() == before { return }
-
-  // Several pieces put back in a row are one second thought, so only the first is kept.
-  goes_back = move is :put_back(_) | :start_again
-  if goes_back and not @is_backing_up { @abandoned.push(before) }
-  @is_backing_up = goes_back
 }
 
 fn Shift.count(self) -> Count { Count { calls: @visit.calls, pile: @till.mat } }
-
-spec fn mat_after(move: Move, till: Till) -> [Piece] {
-  match move {
-    :pick_up(piece) if till.drawer.has(piece) => till.mat + [piece]
-    :put_back(position) if 0 <= position < till.mat.size => till.mat.without(position)
-    :start_again => []
-    else => till.mat
-  }
-}
 
 // This isn't a `Move`, since it's no part of her count. It doesn't even part two pieces that go
 // back in a row.
@@ -232,44 +203,6 @@ pub fn Shift.hand_over(edit self, edit learner: Learner) {
   prove if @visit.reading.stumbles.first() is some(slip) { learner.last_stumbled_on(slip.skill) }
 }
 
-fn record_marks(edit learner: Learner, visit: Visit, served: Served) {
-  claim every skill: Skill {
-    match visit.reading.mark(skill, served, visit.calls) {
-      some(mark) => learner.recent(skill).last() == mark
-      none => learner.recent(skill) == (old learner).recent(skill)
-    }
-  }
-
-  for skill in Skill.all {
-    if visit.reading.mark(skill, served, visit.calls) is some(mark) { learner.record(skill, mark) }
-  }
-}
-
-// Extra coins come off her own cash total, so a slip in rounding isn't held against them too.
-spec fn picked_rightly(skill: Skill, sale: Sale, calls: Calls) -> Bool {
-  if skill == :rounding { return calls.total == sale.due }
-  total = calls.cash_total(sale) else return false
-  skill == :extra and calls.start is some(start) and total - start == worth(sale.extra)
-}
-
-// The sale that has just finished has a stumble exactly if its change was wrong. Each skill that
-// she stumbled on has that as its latest mark, and no other skill has gained one. In a test, her
-// marks wait for the cash-up.
-pub spec fn marked_fairly(shift: Shift, before: Learner, after: Learner) -> Bool {
-  served = shift.till.just_served() else return false
-  reading = shift.visit.reading
-  reading.stumbles.is_empty() == (worth(served.given) == served.sale.change)
-    and if shift.is_test() { identical(after, before) }
-    and every skill: Skill {
-      if reading.stumbled_on(skill) {
-        (shift.is_test() or after.last_stumbled_on(skill))
-          and (skill == :count or skill.is_needed_for(served.sale))
-      } else {
-        after.recent(skill) == before.recent(skill) or not after.last_stumbled_on(skill)
-      }
-    }
-}
-
 // Brings in the next customer, or cashes up after the last.
 pub fn Shift.move_on(edit self, edit learner: Learner, edit rng: Rng) {
   claim moved_on(old self, self)
@@ -304,5 +237,25 @@ pub spec fn moved_on(before: Shift, after: Shift) -> Bool {
       after.stage() == :cashed_up
     } else {
       after.stage() == :counting and after.visit.calls == Calls {}
+    }
+}
+
+pub spec fn well_chosen(shift: Shift, learner: Learner) -> Bool {
+  if shift.is_test() {
+    calls_for(shift.visit.plan.skill, shift.till)
+  } else {
+    chosen_for(learner, shift.visit.plan, shift.till)
+  }
+}
+
+// This is about the sale that has just finished. In a test, her marks wait for the cash-up.
+pub spec fn marked_fairly(shift: Shift, before: Learner, after: Learner) -> Bool {
+  served = shift.till.just_served() else return false
+  reading = shift.visit.reading
+  blamed_fairly(served, reading)
+    and if shift.is_test() {
+      identical(after, before)
+    } else {
+      recorded_stumbles(reading, before, after)
     }
 }

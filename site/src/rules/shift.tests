@@ -1,5 +1,5 @@
 import ./change { find_change }
-import ./money { fewest_pieces, worth }
+import ./money { Piece, fewest_pieces, worth }
 import ./sale { Sale }
 import ./samples { could_try, pieces, right_change, sale_of, waiting_sale }
 
