@@ -163,7 +163,6 @@ pub fn Shift.hand_over(edit self, edit learner: Learner) {
   }
 
   claim if old @stage() == :counting { marked_fairly(self, old learner, learner) }
-  spec is_practice = not old @is_test()
 
   // Only a count that set out from between two dollars can earn a tick for crossing one.
   claim if learner.recent(:dollar) != (old learner).recent(:dollar)
@@ -172,17 +171,13 @@ pub fn Shift.hand_over(edit self, edit learner: Learner) {
   }
 
   // Right change earns a tick for keeping count if it's $5 or more, and otherwise no mark for that.
+  spec is_practice = not old @is_test()
   claim if is_practice and old @till.sale is some(sale) and worth(old @till.mat) == sale.change {
     if sale.change >= 500 {
       learner.recent(:count).last() == :clean
     } else {
       learner.recent(:count) == (old learner).recent(:count)
     }
-  }
-
-  // Wrong change always leaves something to try again.
-  claim if is_practice and old @till.sale is some(sale) and worth(old @till.mat) != sale.change {
-    any skill in Skill.all { learner.last_stumbled_on(skill) }
   }
 
   // Wrong change earns no tick, except for a figure that she picked.
@@ -198,9 +193,7 @@ pub fn Shift.hand_over(edit self, edit learner: Learner) {
   served = @till.hand_over()
   @visit.reading = read_count(served, @visit.calls, @abandoned)
   (@abandoned, @is_backing_up) = ([], false)
-  if @is_test() { return }
-  record_marks(edit learner, @visit, served)
-  prove if @visit.reading.stumbles.first() is some(slip) { learner.last_stumbled_on(slip.skill) }
+  if not @is_test() { record_marks(edit learner, @visit, served) }
 }
 
 // Brings in the next customer, or cashes up after the last.

@@ -59,7 +59,6 @@ pub fn Till.new(float: [Piece]) -> Till {
 // buys `last_resort` with the exact money.
 pub fn Till.open_sale(edit self, wanted: [Sale], last_resort: [Line]) {
   require @sale is none
-  claim @sale is some(opened) and (wanted.has(opened) or opened.change == 0)
   claim @sale is some(opened) and match wanted.first_where(it => can_make(it.change, @drawer)) {
     some(first) => opened == first
     none => opened.lines == last_resort and opened.change == 0
