@@ -32,7 +32,7 @@ view Page() {
     <Noticeboard shift={session.shift} learner={session.learner} results={session.results}/>
     if @shows_crew { <CrewList on.close={@shows_crew = false}/> }
     if @shows_help {
-      <Help is_in_test={session.shift.is_unfinished_test()} on.close={@shows_help = false}/>
+      <Help is_unfinished_test={session.shift.is_unfinished_test()} on.close={@shows_help = false}/>
     }
     <dialog.ConfirmDialog/>
     <tooltips.Tooltips/>

@@ -2,7 +2,7 @@
 import test_tabs { BrowserTab, css, open_tab }
 import ./rules/samples { sale_of }
 import ./trainee {
-  add_trainee, behind_the_back_of, choose, drill_key, hand_over, lay_down, move_on, on_mat,
+  add_trainee, behind_the_back_of, choose, crew_key, hand_over, lay_down, move_on, on_mat,
   open_with, work_shift,
 }
 
@@ -129,9 +129,9 @@ test "no control acts on a customer who isn't on the screen" {
   if control == "Next customer" { tab.press("h") }
   if control == "Start shift 2" { send_off_with_no_change(tab, 8) }
   behind_the_back_of(tab, go_round_again)
-  saved = tab.stored(:local, drill_key)
+  saved = tab.stored(:local, crew_key)
   tab.click(control)
-  expect tab.stored(:local, drill_key) == saved
+  expect tab.stored(:local, crew_key) == saved
   expect tab.screen() == open_tab("/").screen()
 }
 
@@ -150,11 +150,11 @@ test "a move in a tab that still shows someone else only brings it up to date" {
   tab = open_tab("/")
   for name in ["Bo", "Ana"] { add_trainee(tab, name) }
   behind_the_back_of(tab, other => choose(other, "Bo"))
-  saved = tab.stored(:local, drill_key)
+  saved = tab.stored(:local, crew_key)
   expect tab.texts(css("header .name")) == ["Ana"]
   tab.click(control)
   expect tab.texts(css("header .name")) == ["Bo"] and on_mat(tab).is_empty()
-  expect tab.stored(:local, drill_key) == saved
+  expect tab.stored(:local, crew_key) == saved
   choose(tab, "Ana")
   expect on_mat(tab).is_empty()
 }

@@ -4,7 +4,7 @@ import test_tabs { BrowserTab, css, open_tab, role }
 import ./rules/crew { Crew }
 import ./rules/samples { after_shifts }
 import ./trainee {
-  add_trainee, at_the_till, choose, crew_rows, drill_key, lay_down, marks, on_mat, open_saved,
+  add_trainee, at_the_till, choose, crew_key, crew_rows, lay_down, marks, on_mat, open_saved,
   rename, serve, way, work_shift,
 }
 
@@ -94,7 +94,7 @@ fn open_with_two() -> BrowserTab {
 
 test "a name that's taken, blank or too long is refused with the reason, and changes nothing" {
   tab = open_with_two()
-  saved = tab.stored(:local, drill_key)
+  saved = tab.stored(:local, crew_key)
   tab.click("Crew")
   for control in ["New trainee…", "Rename Heather 2"] {
     tab.click(control)
@@ -106,7 +106,7 @@ test "a name that's taken, blank or too long is refused with the reason, and cha
     ] {
       tab.type(role(:field, "Name"), typed)
       tab.press("enter")
-      expect tab.texts(role(:alert)) == [reason] and tab.stored(:local, drill_key) == saved
+      expect tab.texts(role(:alert)) == [reason] and tab.stored(:local, crew_key) == saved
     }
 
     tab.click("Cancel")
@@ -119,7 +119,7 @@ test "a name that only looks blank, or just like someone else's, is refused too"
   tab = open_tab("/")
   rename(tab, "Trainee", "Mary Ann")
   add_trainee(tab, "Bo")
-  saved = tab.stored(:local, drill_key)
+  saved = tab.stored(:local, crew_key)
   tab.click("Crew")
   for control in ["New trainee…", "Rename Bo"] {
     tab.click(control)
@@ -132,7 +132,7 @@ test "a name that only looks blank, or just like someone else's, is refused too"
     ] {
       tab.type(role(:field, "Name"), typed)
       tab.press("enter")
-      expect tab.texts(role(:alert)) == [reason] and tab.stored(:local, drill_key) == saved
+      expect tab.texts(role(:alert)) == [reason] and tab.stored(:local, crew_key) == saved
     }
 
     tab.click("Cancel")
@@ -141,7 +141,7 @@ test "a name that only looks blank, or just like someone else's, is refused too"
 
 // `texts` runs spaces together, so this goes by what's saved.
 fn saved_names(tab: BrowserTab) -> List<Text> {
-  crew = json.try_decode<Crew>(tab.stored(:local, drill_key) else "") else panic("no crew is saved")
+  crew = json.try_decode<Crew>(tab.stored(:local, crew_key) else "") else panic("no crew is saved")
   crew.trainees.map(it => it.name)
 }
 
@@ -174,13 +174,13 @@ test "anyone else can be removed once that's confirmed, and a namesake starts fr
   tab = open_with_two()
   heather = tab.screen()
   rename(tab, "Tess", "TESS")
-  saved = tab.stored(:local, drill_key)
+  saved = tab.stored(:local, crew_key)
   tab.click("Crew")
   expect tab.is_visible("Rename Heather 2") and not tab.is_visible("Remove Heather 2")
   tab.click("Remove TESS")
   expect tab.is_visible("Remove TESS from the crew?")
   tab.click("Cancel")
-  expect tab.stored(:local, drill_key) == saved
+  expect tab.stored(:local, crew_key) == saved
   tab.click("Remove TESS")
   tab.click(role(:button, "Remove"))
   expect tab.texts(css(".crew .name")) == ["Heather 2"]

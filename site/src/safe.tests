@@ -4,7 +4,7 @@ import ./rules/floats { float_for }
 import ./rules/samples { pieces, sale_of }
 import ./rules/till { Till }
 import ./trainee {
-  add_trainee, amounts, behind_the_back_of, cash_due, choose, drill_key, figures, hand_over,
+  add_trainee, amounts, behind_the_back_of, cash_due, choose, crew_key, figures, hand_over,
   lay_down, marks, move_on, on_mat, open_at_till, open_needing_a_fifty, open_with, rename,
   work_shift,
 }
@@ -145,9 +145,9 @@ test "each trainee has her own safe, and a tab that still shows another only cat
 test "a drop does nothing if another tab has just dropped, taken the note or handed over" {
   tab = open_with(sale_of([8120], [10000]))
   behind_the_back_of(tab, other => other.click(each("Safe drop", "Take $50", "No change to give")))
-  saved = tab.stored(:local, drill_key)
+  saved = tab.stored(:local, crew_key)
   tab.click("Safe drop")
-  expect tab.stored(:local, drill_key) == saved and tab.screen() == open_tab("/").screen()
+  expect tab.stored(:local, crew_key) == saved and tab.screen() == open_tab("/").screen()
 }
 
 test "a drop in a till test gives no help, and she can still pass" {

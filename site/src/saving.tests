@@ -1,7 +1,7 @@
 // Progress that an older page saved, or that can't be read.
 import test_tabs { BrowserTab, css, open_blank_tab, open_tab }
 import ./trainee {
-  add_trainee, choose, crew_rows, drill_key, figures, lay_down, marks, on_mat, open_saved, rename,
+  add_trainee, choose, crew_key, crew_rows, figures, lay_down, marks, on_mat, open_saved, rename,
   way, work_shift,
 }
 
@@ -31,7 +31,7 @@ const one_trainee_save: [u8] = embed "one_trainee_save.json"
 
 fn open_from_before_the_crew(counts_aloud: Bool) -> BrowserTab {
   tab = open_blank_tab()
-  tab.store(:local, drill_key, one_trainee_save.utf8_lossy())
+  tab.store(:local, crew_key, one_trainee_save.utf8_lossy())
   tab.store(:local, "counting-back.aloud", "{counts_aloud}")
   tab.visit("/")
   tab
@@ -100,7 +100,7 @@ test "she's told that her progress couldn't be read, until she makes a move" {
 
 test "the drill works when what's saved is damaged, and nothing more can be saved" {
   tab = open_tab("/")
-  tab.store(:local, drill_key, `{"shift": 7}`)
+  tab.store(:local, crew_key, `{"shift": 7}`)
   tab.reload()
   tab.set_storage_full(true)
   tab.click("$22.35")

@@ -6,13 +6,14 @@ import ./rules/drill { Drill }
 import ./rules/moves { Move }
 import ./sounds
 
-const drill_key = "counting-back.drill"
+// Saves are found under this name, which is from when it held one trainee's drill.
+const crew_key = "counting-back.drill"
 
-// Before there was a crew, `drill_key` held one Drill, and its way of counting was kept here.
+// Before there was a crew, `crew_key` held one Drill, and its way of counting was kept here.
 live was_aloud = storage.slot("counting-back.aloud", true)
 
 live saved = storage.slot(
-  drill_key,
+  crew_key,
   crew_of_one(Drill(), @was_aloud.value),
   from_text: read_crew(_, @was_aloud.value),
 )

@@ -2,7 +2,7 @@
 import test_tabs { BrowserTab, css }
 import ./rules/samples { after_shifts, sale_of, serve_customers }
 import ./trainee {
-  add_trainee, amounts, behind_the_back_of, cash_due, change_owed, choose, crew_rows, drill_key,
+  add_trainee, amounts, behind_the_back_of, cash_due, change_owed, choose, crew_key, crew_rows,
   hand_over, lay_down, marks, move_on, open_saved, open_with, open_with_progress, serve, way,
   work_shift,
 }
@@ -85,7 +85,7 @@ test "mistakes that cancel out aren't given away during a test, and fail it" {
     too_much = if change_owed(tab) >= 1000 { slips.pop() else 0 } else { 0 }
 
     // Another browser has the same customer, and gives the right change.
-    twin = open_saved(tab.stored(:local, drill_key) else "", browser: "twin")
+    twin = open_saved(tab.stored(:local, crew_key) else "", browser: "twin")
     _ = serve(twin)
     expect serve(tab, too_much: too_much) == too_much
     expect tab.texts(css("#verdict")) == ["Handed over"] and reaction(tab) == reaction(twin)
@@ -164,9 +164,9 @@ test "a tab that has fallen behind can't restart a test, leave it or change the 
     lay_down(other, "5c")
   })
 
-  saved = tab.stored(:local, drill_key)
+  saved = tab.stored(:local, crew_key)
   tab.click(each("Take the till test", "Start shift 3", "In my head"))
-  expect tab.stored(:local, drill_key) == saved and tab.texts(css(".testing")) == ["Till test"]
+  expect tab.stored(:local, crew_key) == saved and tab.texts(css(".testing")) == ["Till test"]
 }
 
 test "two tabs that cash up a test at once add its marks once" {
@@ -176,7 +176,7 @@ test "two tabs that cash up a test at once add its marks once" {
   tab = open_with_progress(drill)
   expect serve(tab, too_much: 1000) == 1000
   behind_the_back_of(tab, move_on)
-  saved = tab.stored(:local, drill_key)
+  saved = tab.stored(:local, crew_key)
   move_on(tab)
-  expect tab.stored(:local, drill_key) == saved and tab.count(css(".mark-stumble")) == 1
+  expect tab.stored(:local, crew_key) == saved and tab.count(css(".mark-stumble")) == 1
 }

@@ -14,7 +14,7 @@ import ./rules/skills { Mark, Skill }
 import ./rules/till { Till }
 import ./rules/visits { Visit }
 
-pub const drill_key = "counting-back.drill"
+pub const crew_key = "counting-back.drill"
 
 // This has no 50c coins, and only two $2 coins.
 const first_drawer = float_for(1).pieces()
@@ -55,7 +55,7 @@ pub fn open_with_progress(drill: Drill) -> BrowserTab { open_saved(json.encode(C
 
 pub fn open_saved(progress: Str, browser: Str = "tab") -> BrowserTab {
   tab = open_blank_tab(browser: browser)
-  tab.store(:local, drill_key, progress)
+  tab.store(:local, crew_key, progress)
   tab.visit("/")
   tab
 }
@@ -168,11 +168,11 @@ pub fn work_shift(tab: BrowserTab, mistakes: [Int]) {
 
 // Does `act` in another tab, and `tab` doesn't hear of it.
 pub fn behind_the_back_of(tab: BrowserTab, act: fn(BrowserTab)) {
-  earlier = tab.stored(:local, drill_key)
+  earlier = tab.stored(:local, crew_key)
   other = open_tab("/")
   act(other)
-  later = other.stored(:local, drill_key)
+  later = other.stored(:local, crew_key)
   other.close()
-  tab.store(:local, drill_key, earlier)
-  tab.store(:local, drill_key, later, is_heard: false)
+  tab.store(:local, crew_key, earlier)
+  tab.store(:local, crew_key, later, is_heard: false)
 }

@@ -8,7 +8,7 @@ import ./till { Served, Till }
 
 // This is none if the drawer was too bare for a sale that suits the plan.
 pub fn why_chosen(plan: Plan, sale: Sale) -> Text? {
-  if not plan.skill.is_tested_by(sale) { return none }
+  if not plan.skill.is_called_for_by(sale) { return none }
   skill = plan.skill.title.lower_ascii()
   match plan.reason {
     :first_look => "Let’s see how you go with {skill}."

@@ -82,7 +82,7 @@ pub fn Crew.choose(edit self, id: Int) {
 }
 
 pub fn Crew.add(edit self, typed: Str) {
-  claim succeeds == (old @trainees.size < 12 and (old self).has_room_for_name(typed, none))
+  claim succeeds == (old @trainees.size < 12 and (old self).accepts_name(typed, none))
   claim if fails {
     identical(self, old self)
   } else {
@@ -97,9 +97,7 @@ pub fn Crew.add(edit self, typed: Str) {
 }
 
 pub fn Crew.rename(edit self, id: Int, typed: Str) {
-  claim if old @trainees.any(it => it.id == id) {
-    succeeds == (old self).has_room_for_name(typed, id)
-  }
+  claim if old @trainees.any(it => it.id == id) { succeeds == (old self).accepts_name(typed, id) }
 
   claim @trainees.size == old @trainees.size and @at_the_till().id == old @at_the_till().id
   claim every position, trainee in old @trainees {
@@ -112,7 +110,7 @@ pub fn Crew.rename(edit self, id: Int, typed: Str) {
   @trainees[position].name = @checked_name(typed, id)
 }
 
-spec fn Crew.has_room_for_name(self, typed: Str, own_id: Int?) -> Bool {
+spec fn Crew.accepts_name(self, typed: Str, own_id: Int?) -> Bool {
   name = tidied(typed)
   unicode.grapheme_count(name) <= 20 and stands_out(name, own_id, @trainees)
 }

@@ -138,7 +138,7 @@ test "with every float, a test has two harder customers for each skill, in an or
     for index in 0..8 {
       (skill, till) = (drill.shift.visit.plan.skill, copy drill.shift.till)
       sale = waiting_sale(till)
-      expect skill.is_tested_by(sale) and drill.shift.visit.plan.reason == :stretch
+      expect skill.is_called_for_by(sale) and drill.shift.visit.plan.reason == :stretch
 
       // As in practice, a later drawer may have no shortage to cross a dollar with, or need a
       // fistful of coins for every awkward total.

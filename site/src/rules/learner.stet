@@ -81,7 +81,7 @@ pub fn Learner.weakest(self) -> Skill? {
 pub type Reason = first_look | second_try | practice | stretch
 pub Reason is Json
 
-// What a customer is there to test, and why. Only a `stretch` is meant to be hard.
+// The skill that a customer's sale is meant to call for, and why. Only a `stretch` should be hard.
 pub data Plan { skill: Skill, reason: Reason }
 pub Plan is Json
 

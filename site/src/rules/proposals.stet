@@ -42,7 +42,7 @@ pub fn propose_sales(customer: Customer, plan: Plan, drawer: [Piece], edit rng: 
 
 // The ways that a sale can fall short of the plan, with the worst first.
 fn faults(sale: Sale, plan: Plan, drawer: [Piece]) -> (Bool, Bool, Bool, Bool) {
-  is_off_topic = not plan.skill.is_tested_by(sale)
+  is_off_topic = not plan.skill.is_called_for_by(sale)
   is_wrong_level = is_hard(sale, plan.skill, drawer) != (plan.reason == :stretch)
   (is_off_topic, is_too_small(sale, plan), is_tedious(sale, drawer), is_wrong_level)
 }

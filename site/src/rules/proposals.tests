@@ -1,11 +1,11 @@
 import ./samples { pieces, sale_of }
 
-test "the first proposal tests the planned skill, and is gentle for a second try" {
+test "the first proposal calls for the planned skill, and is gentle for a second try" {
   var rng = random.new(7)
   plan = Plan { skill: Skill.all[each(0..4)], reason: :second_try }
   for customer in Customer.all {
     sale = propose_sales(customer, plan, [], edit rng)[0]
-    expect plan.skill.is_tested_by(sale) and not is_hard(sale, plan.skill, [])
+    expect plan.skill.is_called_for_by(sale) and not is_hard(sale, plan.skill, [])
   }
 }
 
@@ -13,7 +13,7 @@ test "a stretch is hard" {
   var rng = random.new(7)
   plan = Plan { skill: Skill.all[each(0..4)], reason: :stretch }
   sale = propose_sales(:kirra, plan, [], edit rng)[0]
-  expect plan.skill.is_tested_by(sale) and is_hard(sale, plan.skill, [])
+  expect plan.skill.is_called_for_by(sale) and is_hard(sale, plan.skill, [])
 }
 
 test "what makes a sale hard" {

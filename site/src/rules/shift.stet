@@ -76,6 +76,7 @@ pub fn Shift.new(number: Int, learner: Learner, edit rng: Rng, is_test: Bool = f
   Shift { number, till, visit, test_order }
 }
 
+// A till test is still one after its cash-up.
 pub fn Shift.is_test(self) -> Bool { not @test_order.is_empty() }
 
 // Until a test is cashed up, she gets no help and isn't told how it's going.

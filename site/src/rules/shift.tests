@@ -44,7 +44,7 @@ test "a careful trainee balances, and often has to work round a shortage" {
     expect Set.of(shift.visits().map(visit => visit.customer)).size == 8
     for index, served in shift.till.served {
       if served.given.reversed() != fewest_pieces(served.sale.change) { worked_round += 1 }
-      if shift.visits()[index].plan.skill.is_tested_by(served.sale) { as_planned += 1 }
+      if shift.visits()[index].plan.skill.is_called_for_by(served.sale) { as_planned += 1 }
     }
   }
 
@@ -212,7 +212,10 @@ test "a test goes on with ordinary customers after the whole drawer has been giv
   finish(edit shift, edit learner, edit rng, it => {
     (skill, sale, drawer) = (it.visit.plan.skill, waiting_sale(it.till), it.till.drawer)
     expect find_change(sale.change, drawer) is not none
-    if it.customer_number() > 1 { expect skill.is_tested_by(sale) == could_try(skill, drawer) }
+    if it.customer_number() > 1 {
+      expect skill.is_called_for_by(sale) == could_try(skill, drawer)
+    }
+
     drawer
   })
 

@@ -24,7 +24,7 @@ pub spec fn Skill.is_needed_for(self, sale: Sale) -> Bool {
   }
 }
 
-pub fn Skill.is_tested_by(self, sale: Sale) -> Bool {
+pub fn Skill.is_called_for_by(self, sale: Sale) -> Bool {
   claim result == @is_needed_for(sale)
 
   match self {

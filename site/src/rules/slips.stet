@@ -76,7 +76,7 @@ fn Reading.mentions(self, skill: Skill) -> Bool {
 // This is none if the sale showed nothing about the skill.
 pub fn Reading.mark(self, skill: Skill, served: Served, calls: Calls) -> Mark? {
   if @stumbles.any(slip => slip.skill == skill) { return :stumble }
-  if not skill.is_tested_by(served.sale) { return none }
+  if not skill.is_called_for_by(served.sale) { return none }
   if @wobbles.any(slip => slip.skill == skill) { return :wobble }
 
   // Wrong change earns credit only for a figure that she picked, and never for a guess at one.

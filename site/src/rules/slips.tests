@@ -233,7 +233,7 @@ test "a skill is ticked for right change, and never when she slipped on it" (
   seed: u16,
 ) {
   for sale in some_sales(customer, plan, seed) {
-    earned: List<Mark?> = Skill.all.map(it => if it.is_tested_by(sale) { :clean } else { none })
+    earned: List<Mark?> = Skill.all.map(it => if it.is_called_for_by(sale) { :clean } else { none })
     expect marks_earned(sale, in_cents(sale.change)) == earned
     for (skill, given) in single_slips(sale) {
       expect marks_earned(sale, in_cents(given))[Int(skill)] != :clean

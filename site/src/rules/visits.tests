@@ -21,7 +21,7 @@ test "she gets a second try whenever the drawer allows one that's due" (
   for skill in due { learner.record(skill, :stumble) }
   (plan, sale) = next_customer(drawer, learner, seed)
   is_second_try =
-    plan.reason == :second_try and due.has(plan.skill) and plan.skill.is_tested_by(sale)
+    plan.reason == :second_try and due.has(plan.skill) and plan.skill.is_called_for_by(sale)
   expect is_second_try == due.any(skill => could_try(skill, drawer))
 }
 

@@ -9,26 +9,30 @@ import ./safe { Safe }
 pub view Counter(shift: Shift) {
   sale = shift.till.latest_sale() else return
   finished = shift.till.just_served()
-  is_test = shift.is_unfinished_test()
+  is_unfinished_test = shift.is_unfinished_test()
 
   <div class="counter" key={shift.customer_number()}>
-    <Docket sale={sale} is_over={finished is not none and not is_test}/>
+    <Docket sale={sale} is_over={finished is not none and not is_unfinished_test}/>
     <Payment sale={sale}/>
     if finished is some(served) {
-      if is_test { <UncheckedMat pile={served.given}/> } else { <CheckedMat served={served}/> }
+      if is_unfinished_test {
+        <UncheckedMat pile={served.given}/>
+      } else {
+        <CheckedMat served={served}/>
+      }
     } else {
       <Mat sale={sale} calls={shift.visit.calls} pile={shift.till.mat}/>
     }
   </div>
   if finished is some(served) {
     is_last = shift.is_on_last_customer()
-    if is_test {
+    if is_unfinished_test {
       <NoDebrief is_last={is_last}/>
     } else {
       <Debrief served={served} reading={shift.visit.reading} is_last={is_last}/>
     }
   } else {
     <Drawer pieces={shift.till.drawer}/>
-    <Safe till={shift.till} is_test={is_test}/>
+    <Safe till={shift.till} is_unfinished_test={is_unfinished_test}/>
   }
 }

@@ -4,11 +4,11 @@ import widgets/shortcuts
 import ../keys
 import ./track { Track }
 
-pub view Help(is_in_test: Bool, on.close) {
+pub view Help(is_unfinished_test: Bool, on.close) {
   <dialog.Dialog class="help" aria-labelledby="help-title" on.close={on.close()}>
     <h2 id="help-title" tabindex="-1" autofocus>"How to count back change"</h2>
     // The lesson would tell her how the total rounds.
-    if is_in_test {
+    if is_unfinished_test {
       <p>"The lesson is put away until your test is cashed up."</p>
     } else {
       <Lesson/>
