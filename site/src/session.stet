@@ -1,7 +1,6 @@
 // The page's state. It's saved in the browser at every move, and shared by all its tabs.
-import json
 import storage
-import ./rules/crew { Crew }
+import ./old_saves { crew_of_one, read_crew }
 import ./rules/drill { Drill }
 import ./rules/moves { Move }
 import ./sounds
@@ -9,24 +8,11 @@ import ./sounds
 // Saves are found under this name, which is from when it held one trainee's drill.
 const crew_key = "counting-back.drill"
 
-// Before there was a crew, `crew_key` held one Drill, and its way of counting was kept here.
-live was_aloud = storage.slot("counting-back.aloud", true)
-
 live saved = storage.slot(
   crew_key,
-  crew_of_one(Drill(), @was_aloud.value),
-  from_text: read_crew(_, @was_aloud.value),
+  crew_of_one(Drill(), old_saves.was_aloud),
+  from_text: read_crew(_, old_saves.was_aloud),
 )
-
-fn read_crew(text: Str, was_aloud: Bool) -> Crew? {
-  if json.try_decode<Crew>(text) is some(found) { return found }
-  crew_of_one(try json.try_decode<Drill>(text), was_aloud)
-}
-
-fn crew_of_one(take drill: Drill, counts_aloud: Bool) -> Crew {
-  drill.set_counts_aloud(counts_aloud)
-  Crew(drill)
-}
 
 pub live trainees = @saved.value.trainees
 pub live trainee = @saved.value.at_the_till()
@@ -51,23 +37,37 @@ fn change_if_at_the_till(make_change: pure fn(edit Drill)) {
   @saved.change(crew => crew.work_as(id, make_change))
 }
 
+// Catching up can bring another trainee to the screen, and her mat or verdict mustn't be sounded.
+fn change_and_sound(make_change: pure fn(edit Drill), sound_outcome: fn()) {
+  id = @trainee.id
+  change_if_shown(make_change)
+  if @trainee.id == id { sound_outcome() }
+}
+
 pub fn set_counts_aloud(is_on: Bool) { change_if_at_the_till(it => it.set_counts_aloud(is_on)) }
 
 pub fn make(move: Move) {
-  (id, pieces_before) = (@trainee.id, @shift.till.mat.size)
-  change_if_shown(it => it.make(move))
-  if @trainee.id != id { return }
-  if move is :pick_up(piece) and @shift.till.mat.size > pieces_before { sounds.lay_down(piece) }
+  pieces_before = @shift.till.mat.size
+  change_and_sound(
+    it => it.make(move),
+    () => {
+      // An empty slot is silent.
+      if move is :pick_up(piece) and @shift.till.mat.size > pieces_before { sounds.lay_down(piece) }
+    },
+  )
 }
 
 pub fn drop_in_safe() { change_if_shown(it => it.drop_in_safe()) }
 
 pub fn hand_over() {
   if @shift.stage() != :counting { return }
-  (id, pile) = (@trainee.id, copy @shift.till.mat)
-  change_if_shown(it => if it.shift.till.mat == pile { it.hand_over() })
-  if @trainee.id != id { return }
-  if @shift.till.just_served() is some(served) { sounds.verdict(@shift.seems_right(served)) }
+  pile_shown = copy @shift.till.mat
+  change_and_sound(
+    it => if it.shift.till.mat == pile_shown { it.hand_over() },
+    () => {
+      if @shift.till.just_served() is some(served) { sounds.verdict(@shift.seems_right(served)) }
+    },
+  )
 }
 
 pub fn move_on() {
