@@ -17,19 +17,19 @@ view Page() {
   <div class="roadhouse light" on.keydown={keys.press(event)}>
     <TopBar
       name={session.trainee.name}
-      shift={session.shift}
+      drill={session.drill}
       on.crew={@shows_crew = true}
       on.help={@shows_help = true}
     />
     <main key={session.trainee.id}>
       if session.shift.stage() == :cashed_up {
-        <CashUp shift={session.shift}/>
+        <CashUp drill={session.drill}/>
       } else {
         <Scene shift={session.shift} has_lost_progress={session.has_lost_progress}/>
-        <Counter shift={session.shift}/>
+        <Counter shift={session.shift} counts_aloud={session.drill.counts_aloud()}/>
       }
     </main>
-    <Noticeboard shift={session.shift} learner={session.learner} results={session.results}/>
+    <Noticeboard drill={session.drill}/>
     if @shows_crew { <CrewList on.close={@shows_crew = false}/> }
     if @shows_help {
       <Help is_unfinished_test={session.shift.is_unfinished_test()} on.close={@shows_help = false}/>

@@ -16,11 +16,8 @@ live saved = storage.slot(
 
 pub live trainees = @saved.value.trainees
 pub live trainee = @saved.value.at_the_till()
-pub live shift = @trainee.drill.shift
-pub live learner = @trainee.drill.learner
-pub live results = @trainee.drill.results
-pub live counts_aloud = @trainee.drill.counts_aloud()
-pub live offers_test = @trainee.drill.offers_test()
+pub live drill = @trainee.drill
+pub live shift = @drill.shift
 
 // Her first move gives the slot a value, which ends this even if the browser can't save it.
 pub live has_lost_progress = @saved.is_unreadable and @saved.found is none

@@ -1,13 +1,14 @@
 // The end of a shift, when the drawer is counted and compared with the dockets.
 import ../rules/advice { balance, closing_remark, test_result }
+import ../rules/drill { Drill }
 import ../rules/money { Piece, dollars, how_many, signed_dollars, worth }
-import ../rules/shift { Shift }
 import ../rules/till { Till }
 import ../session
 import ./cash { Cash }
 import ./ledger { Ledger }
 
-pub view CashUp(shift: Shift) {
+pub view CashUp(drill: Drill) {
+  shift = drill.shift
   till = shift.till
 
   <article class="cash-up paper" class.out={till.discrepancy() != 0}>
@@ -17,14 +18,14 @@ pub view CashUp(shift: Shift) {
         <h2>"The drawer is {balance(till.discrepancy())}"</h2>
         <p class="remark">{closing_remark(till)}</p>
         if shift.is_test() {
-          <p class="result" class.passed={session.trainee.drill.is_ready}>{test_result(till)}</p>
+          <p class="result" class.passed={drill.is_ready}>{test_result(till)}</p>
         }
       </div>
       <div class="next">
         <button class="go" on.click={session.start_next_shift()}>
           "Start shift {shift.number + 1}"
         </button>
-        if session.offers_test {
+        if drill.offers_test() {
           <button on.click={session.start_next_shift(is_test: true)}>"Take the till test"</button>
         }
       </div>

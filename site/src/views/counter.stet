@@ -6,7 +6,7 @@ import ./drawer { Drawer }
 import ./mat { CheckedMat, Mat, UncheckedMat }
 import ./safe { Safe }
 
-pub view Counter(shift: Shift) {
+pub view Counter(shift: Shift, counts_aloud: Bool) {
   sale = shift.till.latest_sale() else return
   finished = shift.till.just_served()
   is_unfinished_test = shift.is_unfinished_test()
@@ -21,7 +21,7 @@ pub view Counter(shift: Shift) {
         <CheckedMat served={served}/>
       }
     } else {
-      <Mat sale={sale} calls={shift.visit.calls} pile={shift.till.mat}/>
+      <Mat sale={sale} calls={shift.visit.calls} pile={shift.till.mat} counts_aloud={counts_aloud}/>
     }
   </div>
   if finished is some(served) {

@@ -7,9 +7,9 @@ import ../rules/till { Served }
 import ../session
 import ./track { Track }
 
-pub view Mat(sale: Sale, calls: Calls, pile: [Piece]) {
-  question = if session.counts_aloud { calls.next_question(sale) } else { none }
-  start = if session.counts_aloud { calls.count_from(sale) } else { none }
+pub view Mat(sale: Sale, calls: Calls, pile: [Piece], counts_aloud: Bool) {
+  question = if counts_aloud { calls.next_question(sale) } else { none }
+  start = if counts_aloud { calls.count_from(sale) } else { none }
 
   // She may have scrolled back to an earlier piece. Scrolling the latest one into view could move
   // the whole page, so only the strip is scrolled.

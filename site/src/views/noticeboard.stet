@@ -1,31 +1,31 @@
 // What's pinned up beside the till: the boss's note, and how the trainee is going.
 import icons { Icon }
 import ../rules/advice { balance, next_step, test_result, why_chosen }
-import ../rules/drill { ShiftResult }
+import ../rules/drill { Drill, ShiftResult }
 import ../rules/floats { float_for }
 import ../rules/learner { Learner, Standing, marks_kept }
 import ../rules/money { Piece }
-import ../rules/shift { Shift, customers_a_shift }
+import ../rules/shift { customers_a_shift }
 import ../rules/skills { Mark, Skill }
-import ../session
 
-pub view Noticeboard(shift: Shift, learner: Learner, results: [ShiftResult]) {
+pub view Noticeboard(drill: Drill) {
   <aside>
-    <BossNote shift_number={shift.number}/>
+    <BossNote shift_number={drill.shift.number}/>
     <section class="paper">
       <h2 class="caption">"How you’re going"</h2>
-      for skill in Skill.all { <SkillCard skill={skill} learner={learner}/> }
-      if outlook(shift, learner) is some(sentence) { <p class="outlook">{sentence}</p> }
+      for skill in Skill.all { <SkillCard skill={skill} learner={drill.learner}/> }
+      if outlook(drill) is some(sentence) { <p class="outlook">{sentence}</p> }
     </section>
-    if not results.is_empty() { <EarlierShifts results={results}/> }
+    if not drill.results.is_empty() { <EarlierShifts results={drill.results}/> }
   </aside>
 }
 
-fn outlook(shift: Shift, learner: Learner) -> Text? {
+fn outlook(drill: Drill) -> Text? {
+  shift = drill.shift
   if shift.is_unfinished_test() { return none }
   if shift.is_test() { return test_result(shift.till) }
   if shift.stage() != :cashed_up { return why_chosen(shift.visit.plan, try shift.till.sale) }
-  next_step(shift.till, learner, session.counts_aloud)
+  next_step(shift.till, drill.learner, drill.counts_aloud())
 }
 
 fn plural(piece: Piece) -> Text {

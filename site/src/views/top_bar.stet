@@ -1,10 +1,13 @@
 // The roadhouse's sign, who's at the till, how far through the shift she is, and her settings.
 import icons { Icon }
+import ../rules/drill { Drill }
 import ../rules/shift { Shift, customers_a_shift }
 import ../session
 import ../settings
 
-pub view TopBar(name: Str, shift: Shift, on.crew, on.help) {
+pub view TopBar(name: Str, drill: Drill, on.crew, on.help) {
+  shift = drill.shift
+
   <header>
     <hgroup>
       <p>"Brolga Bore Roadhouse"</p>
@@ -17,7 +20,7 @@ pub view TopBar(name: Str, shift: Shift, on.crew, on.help) {
     </div>
     <Progress shift={shift}/>
     <div class="tools">
-      <WayOfCounting is_fixed={shift.is_unfinished_test()}/>
+      <WayOfCounting counts_aloud={drill.counts_aloud()} is_fixed={shift.is_unfinished_test()}/>
       <button
         class="icon"
         aria-label="Sound"
@@ -39,18 +42,18 @@ pub view TopBar(name: Str, shift: Shift, on.crew, on.help) {
   </header>
 }
 
-view WayOfCounting(is_fixed: Bool) {
+view WayOfCounting(counts_aloud: Bool, is_fixed: Bool) {
   <div class="ways" role="group" aria-label="Way of counting">
     <button
       disabled={is_fixed}
-      aria-pressed={session.counts_aloud}
+      aria-pressed={counts_aloud}
       on.click={session.set_counts_aloud(true)}
     >
       "Out loud"
     </button>
     <button
       disabled={is_fixed}
-      aria-pressed={not session.counts_aloud}
+      aria-pressed={not counts_aloud}
       on.click={session.set_counts_aloud(false)}
     >
       "In my head"
