@@ -21,17 +21,20 @@
 
   .ledger :global(tr) {
     display: grid;
-    grid-template-columns: repeat(4, minmax(0, 1fr));
+    grid-template-columns: repeat(4, minmax(var(--narrowest-cell, 0px), 1fr));
     padding-block: 0.4rem;
     border-bottom: 1px solid rgb(0 0 0 / 0.1);
   }
 
   /* A long figure takes the room that it needs from the rest of its row. */
-  .ledger :global(tbody tr) { grid-template-columns: repeat(4, minmax(min-content, 1fr)); column-gap: 0.3rem; }
+  .ledger :global(tbody tr) { --narrowest-cell: min-content; column-gap: 0.3rem; }
 
   .ledger :global(thead th *) { overflow: visible; }
   .ledger :global(tr > :is(th, td)) { padding: 0; border: 0; box-shadow: none; }
-  .ledger :global(tr > :is(:nth-child(2), :nth-child(3))) { display: none; }
-  .ledger :global(tr > :nth-child(6)) { grid-area: 2 / 1 / auto / -1; }
-  .ledger :global(tbody tr > :nth-child(6)) { color: var(--ochre); }
+
+  /* The table puts a column's heading in its header's aria-label, and in each cell's data-label. */
+  .ledger :global(tr > :is([aria-label="In cash"], [data-label="In cash"])) { display: none; }
+  .ledger :global(tr > :is([aria-label="Paid"], [data-label="Paid"])) { display: none; }
+  .ledger :global(tr > :is([aria-label="Stumbled on"], [data-label="Stumbled on"])) { grid-area: 2 / 1 / auto / -1; }
+  .ledger :global(tbody tr > [data-label="Stumbled on"]) { color: var(--ochre); }
 }

@@ -28,6 +28,7 @@ fn entries(shift: Shift) -> List<Entry> {
 }
 
 pub view Ledger(shift: Shift) {
+  // On a phone, ledger.css finds some of these columns by their headings.
   live columns = [
     data_table.column("customer", "Customer"),
     data_table.column("due", "In cash", numeric: true),
