@@ -71,7 +71,8 @@ pub fn called_start(sale: Sale, calls: Calls) -> Start {
   Start(sale, total, calls.start else (total - worth(sale.extra)))
 }
 
-// The earlier of these wins a tie. There's nothing to guess once she has called her start.
+// The earlier of these wins a tie, so a missed coin is only supposed if nothing else fits as well.
+// There's nothing to guess once she has called her start.
 fn possible_starts(sale: Sale, calls: Calls) -> List<Start> {
   claim every start in result { is_explained(start, sale, calls) }
 
